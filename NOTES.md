@@ -1,0 +1,26 @@
+# Notes
+
+## Open questions about the spec
+The spec is a short brief. Each of these is decided as shown, and the owner may want it otherwise.
+
+- **Does the look-back count the month being billed?** No. With a look-back of 11, a January peak
+  sets a minimum for February to December. A tariff that says "the 12 months ending with this one"
+  is a look-back of 11.
+- **Are readings whole kilowatts, or only their sum?** Only the sum. Feeds are added exactly and
+  then rounded once, a half going up. A ratcheted minimum is rounded in the same way.
+- **Is a billing month a calendar month?** Yes, in the contract's time zone. Periods that run from
+  one meter-read date to the next aren't supported.
+- **Can the terms change?** The rate can, from any month. The ratchet can't, because a longer
+  look-back would bring back a peak whose window had ended.
+- **What is a paid bill?** Its demand charge alone. Energy, taxes and interest are left out.
+
+## Rules that must always hold
+1. My combined demand is my feeds added at the same interval, never their separate peaks added up.
+2. I'm billed for the highest of the month's peak, the ratchet's share of a peak in the look-back
+   window, and the contract's minimum, and the statement names the interval that set it.
+3. A peak stops affecting my bills when its look-back window ends.
+4. A ratcheted minimum never counts as a new peak.
+5. Excusing an interval never raises a demand charge, and an excused interval never controls a bill.
+6. Each paid bill is settled once, and its refund or charge leaves me having paid just what's due.
+7. I'm never told of a refund that comes only from readings that I forgot to supply, unless I said
+   that gaps are allowed.
