@@ -1,0 +1,47 @@
+// Divides time into billing months, and each month into metering intervals.
+import time { YearMonth }
+import tzdata
+import zone
+
+// An interval has to divide an hour, or it would drift off the clock when daylight saving starts.
+pub type IntervalMinutes = Int where 1 <= it <= 60 and 60 % it == 0, "must divide an hour evenly"
+
+pub type Calendar { zone: zone.Zone, pub readonly interval: Duration } where interval > 0s
+
+// Returns none if there's no time zone with this name.
+pub fn Calendar.of(time_zone: Str, interval_minutes: IntervalMinutes) -> Calendar? {
+  Calendar { zone: try tzdata.load(time_zone), interval: 1m * interval_minutes }
+}
+
+pub fn Calendar.start_of(self, month: YearMonth) -> Moment { @zone.start_of_day(month.first_day()) }
+
+// The first moment after the month.
+pub fn Calendar.end_of(self, month: YearMonth) -> Moment {
+  next = month.plus_months(1) else return @zone.start_of_day(month.last_day()) + 24h
+  @start_of(next)
+}
+
+// When each of the month's intervals starts, in order.
+pub fn Calendar.starts(self, month: YearMonth) -> List<Moment> {
+  end = @end_of(month)
+  var starts = List<Moment>(), start = @start_of(month)
+  while start < end {
+    starts.push(start)
+    start += @interval
+  }
+
+  starts
+}
+
+// Returns the month of the interval that starts at `start`, or none if no interval starts then.
+pub fn Calendar.month_of(self, start: Moment) -> YearMonth? {
+  on_the_clock = @zone.to_local(start).date.year_month()
+
+  // A clock that goes back just after midnight shows the old month again, though it has ended.
+  month = if start < @end_of(on_the_clock) { on_the_clock } else { try on_the_clock.plus_months(1) }
+  elapsed = start - @start_of(month)
+  if elapsed >= 0s and elapsed % @interval == 0s { month } else { none }
+}
+
+// A moment on the site's clock, with its offset, as in 2026-07-14T15:00:00-05:00.
+pub fn Calendar.text(self, moment: Moment) -> Text { @zone.format("%FT%T%.f%:z", moment) }
