@@ -1,0 +1,28 @@
+import ./units { max_kw }
+
+// A moment on the site's clock, in RFC 3339 form, so that it can be looked up in a meter's export.
+pub type SiteTime = Text
+
+// Why the bills can't be recalculated. In each case, carrying on could give a wrong amount.
+pub type Problem =
+  | unknown_feed(feed: Text)
+  | off_the_grid(at: SiteTime)
+  | conflicting_readings(feed: Text, at: SiteTime)
+  | missing_reading(feed: Text, at: SiteTime)
+  | negative_reading(feed: Text, at: SiteTime)
+  | demand_too_high(at: SiteTime)
+
+Problem is Shown {
+  fn text(self) -> Text {
+    match self {
+      :unknown_feed(feed) => "the contract has no feed called \"{feed}\""
+      :off_the_grid(at) => "no interval starts at {at}"
+      :conflicting_readings(feed, at) => "feed \"{feed}\" is given two different values at {at}"
+      :missing_reading(feed, at) => "feed \"{feed}\" has no reading at {at}; {remedy}"
+      :negative_reading(feed, at) => "feed \"{feed}\" reads below zero at {at}; {remedy}"
+      :demand_too_high(at) => "the demand at {at} is over {max_kw.with_commas()} kW; {remedy}"
+    }
+  }
+}
+
+const remedy = "correct the reading or excuse the interval"
