@@ -1,3 +1,4 @@
+import time { YearMonth }
 import ./units { max_kw }
 
 // A moment on the site's clock, in RFC 3339 form, so that it can be looked up in a meter's export.
@@ -5,6 +6,8 @@ pub type SiteTime = Text
 
 // Why the bills can't be recalculated. In each case, carrying on could give a wrong amount.
 pub type Problem =
+  | before_service(month: YearMonth)
+  | no_rate(month: YearMonth)
   | unknown_feed(feed: Text)
   | off_the_grid(at: SiteTime)
   | conflicting_readings(feed: Text, at: SiteTime)
@@ -15,6 +18,9 @@ pub type Problem =
 Problem is Shown {
   fn text(self) -> Text {
     match self {
+      :before_service(month) =>
+        "there's a bill or reading in {month}, before the first month of service"
+      :no_rate(month) => "the contract has no rate for {month}"
       :unknown_feed(feed) => "the contract has no feed called \"{feed}\""
       :off_the_grid(at) => "no interval starts at {at}"
       :conflicting_readings(feed, at) => "feed \"{feed}\" is given two different values at {at}"
