@@ -11,7 +11,11 @@ pub type Draw = Millionths
 pub data Reading { start: Moment, feed: Text, kw: Draw }
 
 // `draws` is keyed by an interval's start and a feed's position in `feeds`.
-pub type Meters { calendar: Calendar, feeds: List<Text>, draws: Map<(Moment, Int), Draw> }
+pub type Meters {
+  pub readonly calendar: Calendar,
+  feeds: List<Text>,
+  draws: Map<(Moment, Int), Draw>,
+}
 
 // The readings may come in any order. One that's repeated counts once, as exports often overlap.
 pub fn Meters.of(calendar: Calendar, feeds: [Text], readings: [Reading]) -> Meters {

@@ -14,6 +14,8 @@ pub type Problem =
   | missing_reading(feed: Text, at: SiteTime)
   | negative_reading(feed: Text, at: SiteTime)
   | demand_too_high(at: SiteTime)
+  | missing_interval(at: SiteTime)
+  | missing_month(month: YearMonth)
 
 Problem is Shown {
   fn text(self) -> Text {
@@ -27,6 +29,10 @@ Problem is Shown {
       :missing_reading(feed, at) => "feed \"{feed}\" has no reading at {at}; {remedy}"
       :negative_reading(feed, at) => "feed \"{feed}\" reads below zero at {at}; {remedy}"
       :demand_too_high(at) => "the demand at {at} is over {max_kw.with_commas()} kW; {remedy}"
+      :missing_interval(at) =>
+        "there are no readings at {at}; supply them, excuse the interval or allow gaps"
+      :missing_month(month) =>
+        "a bill depends on {month}, which has no readings that aren't excused"
     }
   }
 }
