@@ -1,6 +1,6 @@
 // The contract's terms, and the rate that they give each paid bill.
 import time { YearMonth }
-import ./calendar { IntervalMinutes }
+import ./calendar { Calendar, IntervalMinutes }
 import ./problem { Problem }
 import ./ratchet { Ratchet }
 import ./statement { Bill }
@@ -17,6 +17,10 @@ pub data Contract {
   feeds: Feeds,
   ratchet: Ratchet,
   rates: Map<YearMonth, Rate>,  // Each applies from its month until the next one's.
+}
+
+pub fn Contract.calendar(self) -> Calendar {
+  Calendar.of(@time_zone, @interval_minutes) else fail Problem.unknown_time_zone(@time_zone)
 }
 
 // Of the rates that have begun by `month`, this is the latest.

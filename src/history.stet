@@ -6,24 +6,23 @@ import ./meters { Meters }
 import ./peaks { Excusal, is_excused }
 import ./problem { Problem }
 import ./ratchet { Interval }
-import ./statement { Bill }
 
 // Whether an interval may have no readings at all. Allow that only if the missing intervals are
 // known not to be peaks, as in an extract of each month's highest ones.
 pub type Gaps = refused | allowed
 
-// Returns the intervals of each bill's month and look-back window, in order.
+// Returns the intervals of each billed month and its look-back window, in order.
 pub fn gather(
   contract: Contract,
-  bills: [Bill],
+  billed: [YearMonth],
   meters: Meters,
   excusals: [Excusal],
   gaps: Gaps,
 ) -> List<Interval> {
-  last_month = bills.map(bill => bill.month).max() else return []
+  last_month = billed.max() else return []
   var intervals = List<Interval>()
   for month in contract.first_month.through(last_month) {
-    if bills.any(bill => bill.month == month or contract.ratchet.reaches(month, bill.month)) {
+    if billed.any(later => later == month or contract.ratchet.reaches(month, later)) {
       intervals.append(intervals_in(month, meters, excusals, gaps))
     }
   }

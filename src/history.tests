@@ -1,4 +1,3 @@
-import ./calendar { Calendar }
 import ./meters { Reading }
 import ./samples { moment, month, small_contract }
 
@@ -15,9 +14,8 @@ fn hourly(days: Int) -> List<Reading> {
 
 fn count_intervals(billed: Str, readings: [Reading], gaps: Gaps, excusals: [Excusal] = []) -> Int {
   contract = small_contract()
-  calendar = Calendar.of("UTC", 60) else panic("UTC is a zone")
-  bill = Bill { month: month(billed), rate: 10, paid: 0 }
-  gather(contract, [bill], Meters.of(calendar, contract.feeds, readings), excusals, gaps).size
+  meters = Meters.of(contract.calendar(), contract.feeds, readings)
+  gather(contract, [month(billed)], meters, excusals, gaps).size
 }
 
 fn first_hours(hours: Int) -> Excusal {

@@ -1,4 +1,5 @@
 // Lines up the feeds' readings, and adds those of the same interval.
+import time { YearMonth }
 import ./calendar { Calendar }
 import ./problem { Problem }
 import ./units { Kw, Millionths, max_kw }
@@ -13,25 +14,25 @@ pub data Reading { start: Moment, feed: Text, kw: Draw }
 // `draws` is keyed by an interval's start and a feed's position in `feeds`.
 pub type Meters {
   pub readonly calendar: Calendar,
+  pub readonly months: Set<YearMonth>,  // Those that have a reading, not counting corrections.
   feeds: List<Text>,
   draws: Map<(Moment, Int), Draw>,
 }
 
 // The readings may come in any order. One that's repeated counts once, as exports often overlap.
 pub fn Meters.of(calendar: Calendar, feeds: [Text], readings: [Reading]) -> Meters {
-  var draws = Map<(Moment, Int), Draw>()
+  var draws = Map<(Moment, Int), Draw>(), months = Set<YearMonth>()
   for reading in readings {
     feed = feeds.find(reading.feed) else fail Problem.unknown_feed(reading.feed)
-    if calendar.month_of(reading.start) is none {
-      fail Problem.off_the_grid(calendar.text(reading.start))
-    }
-
+    month =
+      calendar.month_of(reading.start) else fail Problem.off_the_grid(calendar.text(reading.start))
+    months.add(month)
     if draws.get_or_insert((reading.start, feed), reading.kw) != reading.kw {
       fail Problem.conflicting_readings(reading.feed, calendar.text(reading.start))
     }
   }
 
-  Meters { calendar, feeds: copy feeds, draws }
+  Meters { calendar, months, feeds: copy feeds, draws }
 }
 
 // Puts these readings in place of the meters' own, or where the meters had none.

@@ -6,6 +6,7 @@ pub type SiteTime = Text
 
 // Why the bills can't be recalculated. In each case, carrying on could give a wrong amount.
 pub type Problem =
+  | unknown_time_zone(name: Text)
   | before_service(month: YearMonth)
   | no_rate(month: YearMonth)
   | unknown_feed(feed: Text)
@@ -16,10 +17,13 @@ pub type Problem =
   | demand_too_high(at: SiteTime)
   | missing_interval(at: SiteTime)
   | missing_month(month: YearMonth)
+  | empty_excusal(start: SiteTime)
+  | stray_correction(start: SiteTime)
 
 Problem is Shown {
   fn text(self) -> Text {
     match self {
+      :unknown_time_zone(name) => "there's no time zone called \"{name}\""
       :before_service(month) =>
         "there's a bill or reading in {month}, before the first month of service"
       :no_rate(month) => "the contract has no rate for {month}"
@@ -33,6 +37,8 @@ Problem is Shown {
         "there are no readings at {at}; supply them, excuse the interval or allow gaps"
       :missing_month(month) =>
         "a bill depends on {month}, which has no readings that aren't excused"
+      :empty_excusal(start) => "the excusal at {start} has to end after it starts"
+      :stray_correction(start) => "the correction at {start} is outside the months of the readings"
     }
   }
 }

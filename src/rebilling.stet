@@ -1,0 +1,84 @@
+// Recalculates a site's demand charges after past peaks are corrected or excused.
+//
+// This is the library's front door: call `rebill`. It uses no files, clock or network.
+import time { YearMonth }
+import ./contract { is_in_force }
+import ./corrections
+import ./history
+import ./meters { Meters }
+import ./peaks
+import ./problem
+import ./ratchet
+import ./statement { counted, settle, settles }
+import ./units { Charge, Usd }
+
+pub type Contract = contract.Contract
+pub type Corrections = corrections.Corrections
+pub type Excusal = peaks.Excusal
+pub type Gaps = history.Gaps
+pub type Interval = ratchet.Interval
+pub type Line = statement.Line
+pub type Problem = problem.Problem
+pub type Ratchet = ratchet.Ratchet
+pub type Reading = meters.Reading
+
+// `paid_bills` has the demand charge that has been paid for each month to be rebilled.
+pub data Account {
+  contract: Contract,
+  paid_bills: Map<YearMonth, Charge>,
+  corrections: Corrections = Corrections {},
+}
+
+// `total` is a further charge if it's positive, or else a refund.
+pub data Statement { lines: List<Line>, total: Usd }
+
+// Returns a line for each paid bill, earliest first, or fails with a Problem.
+pub fn rebill(account: Account, readings: [Reading], gaps: Gaps = :refused) -> Statement {
+  // Each paid bill is settled once, at its own month's rate.
+  claim if succeeds {
+    result.lines.map(line => line.bill.month) == account.paid_bills.keys().sorted()
+  }
+
+  claim if succeeds {
+    every line in result.lines {
+      account.paid_bills.get(line.bill.month) == line.bill.paid
+        and is_in_force(line.bill.rate, account.contract.rates, line.bill.month)
+    }
+  }
+
+  claim if succeeds {
+    result.total.units == result.lines.sum(line => line.adjustment.units)
+  }
+
+  // Each line follows the ratchet, over the intervals that aren't excused.
+  claim if succeeds and combined_demand(account, readings, gaps) returns measured {
+    every line in result.lines {
+      settles(
+        line,
+        line.bill,
+        counted(measured, account.corrections.excusals),
+        account.contract.ratchet,
+      )
+    }
+  }
+
+  bills = account.contract.bills(account.paid_bills)
+  intervals = combined_demand(account, readings, gaps)
+  lines = settle(bills, account.contract.ratchet, intervals, account.corrections.excusals)
+  Statement { total: lines.sum(line => line.adjustment), lines }
+}
+
+// Returns the corrected demand of each interval that the paid bills depend on, excused or not.
+fn combined_demand(account: Account, readings: [Reading], gaps: Gaps) -> List<Interval> {
+  terms = account.contract
+  var site = Meters.of(terms.calendar(), terms.feeds, readings)
+
+  // If `first_month` were set too late, skipping these would drop the minimums that they set.
+  for month in site.months {
+    if month < terms.first_month { fail Problem.before_service(month) }
+  }
+
+  account.corrections.check(site)
+  site.correct(account.corrections.readings)
+  history.gather(terms, account.paid_bills.keys(), site, account.corrections.excusals, gaps)
+}
