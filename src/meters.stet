@@ -1,4 +1,5 @@
 // Lines up the feeds' readings, and adds those of the same interval.
+import csv
 import time { YearMonth }
 import ./calendar { Calendar }
 import ./problem { Problem }
@@ -10,6 +11,8 @@ pub type Draw = Millionths
 
 // One feed's draw over the interval that begins at `start`.
 pub data Reading { start: Moment, feed: Text, kw: Draw }
+
+Reading is csv.Csv
 
 // `draws` is keyed by an interval's start and a feed's position in `feeds`.
 pub type Meters {

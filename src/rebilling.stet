@@ -1,6 +1,7 @@
 // Recalculates a site's demand charges after past peaks are corrected or excused.
 //
 // This is the library's front door: call `rebill`. It uses no files, clock or network.
+import json { Json }
 import time { YearMonth }
 import ./contract { is_in_force }
 import ./corrections
@@ -28,6 +29,8 @@ pub data Account {
   paid_bills: Map<YearMonth, Charge>,
   corrections: Corrections = Corrections {},
 }
+
+Account is Json
 
 // `total` is a further charge if it's positive, or else a refund.
 pub data Statement { lines: List<Line>, total: Usd }
