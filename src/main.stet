@@ -6,7 +6,7 @@ import csv
 import io
 import json
 import system
-import ./rebilling { Account, Gaps, Reading, rebill }
+import ./rebilling { Account, Reading, rebill }
 import ./report
 
 // Recalculates paid demand charges after past peaks are corrected or excused. ACCOUNT is a JSON
@@ -16,6 +16,7 @@ data Options {
   account: cli.File,
   readings: Files,
   allow_gaps: Bool,  // take it that intervals with no readings weren't peaks
+  json: Bool,        // print JSON in place of a table
 }
 
 type Files = List<cli.File> where not it.is_empty(), "needs at least one file"
@@ -40,16 +41,22 @@ fn read_readings(file: cli.File) -> List<Reading> {
   csv.decode<Reading>(text, ',') catch e { fail Failure.read_failed("{file.text()}: {e}") }
 }
 
+fn write_statement(account: Account, readings: [Reading], options: Options) -> Text {
+  statement = rebill(account, readings, if options.allow_gaps { :allowed } else { :refused })
+  calendar = account.contract.calendar()
+  if options.json {
+    report.as_json(statement, calendar)
+  } else {
+    report.as_table(statement, calendar)
+  }
+}
+
 fn run(options: Options) {
   account = read_account(options.account)
   var readings = List<Reading>()
   for file in options.readings { readings.append(read_readings(file)) }
 
-  gaps: Gaps = if options.allow_gaps { :allowed } else { :refused }
-  output = report.as_table(rebill(account, readings, gaps), account.contract.calendar()) catch e {
-    fail Failure.refused("{e}")
-  }
-
+  output = write_statement(account, readings, options) catch e { fail Failure.refused("{e}") }
   io.with_stdout(printer => printer(output)) catch e {
     fail Failure.write_failed("the output is incomplete: {e.text()}")
   }

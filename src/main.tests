@@ -48,6 +48,35 @@ test "the example prints its statement" with scenarios {
   })
 }
 
+test "--json prints the same statement, with refunds below zero" with scenarios {
+  february = `"start":"2026-02-24T11:30:00-06:00","kw":4400`
+  months = [
+    `{"month":"2026-01","peak_kw":2750,"minimum_kw":3000,"billed_kw":3000,"due":55500.00,`,
+    `"paid":55500.00,"adjustment":0.00,"control":{"type":"contract_minimum"}},`,
+    `{"month":"2026-02","peak_kw":4400,"minimum_kw":3000,"billed_kw":4400,"due":81400.00,`,
+    `"paid":111000.00,"adjustment":-29600.00,"control":{"type":"peak",` + february + "}},",
+    `{"month":"2026-03","peak_kw":3300,"minimum_kw":3520,"billed_kw":3520,"due":65120.00,`,
+    `"paid":88800.00,"adjustment":-23680.00,"control":{"type":"ratchet",` + february + "}},",
+  ]
+  with_tool(() => {
+    result = run_command("account readings --allow-gaps --json")
+    expect result.exit_code == 0
+    expect result.stdout.starts_with(`{"months":[` + months.join(""))
+    expect result.stdout.ends_with(`"kw":4100}}],"total":-92135.00}` + "\n")
+  })
+}
+
+test "a month that's wholly excused has no peak, and still pays its minimum" with scenarios {
+  with_tool(() => {
+    whole_march = `{"start": "2026-03-01T00:00:00-06:00", "end": "2026-04-01T00:00:00-05:00"},`
+    write_file("outage", account().replace(`"excusals": [`, `"excusals": [` + whole_march))
+    expect run_command("outage readings --allow-gaps").stdout
+      .contains("2026-03        -       3,520      3,520")
+    expect run_command("outage readings --allow-gaps --json").stdout
+      .contains(`"2026-03","minimum_kw":3520`)
+  })
+}
+
 test "readings can come in several files, which may overlap" with scenarios {
   with_tool(() => {
     write_file("north", readings().lines().filter(line => not line.contains("south")).join("\r\n"))

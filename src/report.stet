@@ -1,9 +1,11 @@
 // Writes a statement out, with its times on the site's clock.
+import json { Json }
+import time { YearMonth }
 import unicode
 import ./calendar { Calendar }
 import ./ratchet { Control }
 import ./rebilling { Statement }
-import ./units { Usd }
+import ./units { Kw, Usd }
 
 pub fn as_table(statement: Statement, calendar: Calendar) -> Text {
   var rows: List<List<Text>> = [
@@ -38,5 +40,48 @@ fn describe_control(control: Control, calendar: Calendar) -> Text {
     :ratchet(earlier) =>
       "ratchet on {earlier.kw.with_commas()} kW at {calendar.text(earlier.start)}"
     :contract_minimum => "contract minimum"
+  }
+}
+
+data JsonStatement { months: List<JsonMonth>, total: Usd }
+
+data JsonMonth {
+  month: YearMonth,
+  peak_kw: Kw?,
+  minimum_kw: Kw,
+  billed_kw: Kw,
+  due: Usd,
+  paid: Usd,
+  adjustment: Usd,
+  control: JsonControl,
+}
+
+type JsonControl = peak(JsonInterval) | ratchet(JsonInterval) | contract_minimum
+data JsonInterval { start: Text, kw: Kw }
+
+JsonStatement is Json
+JsonControl is Json { tag = :member("type") }
+
+pub fn as_json(statement: Statement, calendar: Calendar) -> Text {
+  months = statement.lines.map(line => JsonMonth {
+    month: line.bill.month,
+    peak_kw: line.demand.peak?.kw,
+    minimum_kw: line.demand.minimum_kw,
+    billed_kw: line.demand.billed_kw,
+    due: line.due,
+    paid: line.bill.paid,
+    adjustment: line.adjustment,
+    control: json_control(line.demand.control, calendar),
+  })
+
+  json.encode(JsonStatement { months, total: statement.total }) + "\n"
+}
+
+fn json_control(control: Control, calendar: Calendar) -> JsonControl {
+  match control {
+    :peak(own) => :peak(JsonInterval { start: calendar.text(own.start), kw: own.kw })
+    :ratchet(earlier) =>
+      :ratchet(JsonInterval { start: calendar.text(earlier.start), kw: earlier.kw })
+    :contract_minimum => :contract_minimum
   }
 }
