@@ -24,3 +24,25 @@ The spec is a short brief. Each of these is decided as shown, and the owner may 
 6. Each paid bill is settled once, and its refund or charge leaves me having paid just what's due.
 7. I'm never told of a refund that comes only from readings that I forgot to supply, unless I said
    that gaps are allowed.
+
+## Other rules
+- An adjustment is what's due less what was paid, so it includes any error in the original bill. A
+  month that was underpaid can show a charge even though the only correction is an excusal.
+- Of equal intervals, the earliest is named. A month's own peak wins a tie with a minimum, and the
+  ratchet wins a tie with the contract's minimum.
+- A charge is rounded to the cent once a month, a half going up.
+- An excusal covers all the feeds, and has to start and end where intervals do. An interval that's
+  both corrected and excused is excused.
+- A month that's wholly excused has no peak, and is billed at its minimum.
+- A corrected reading may supply a missing one. A correction or an excusal that's wholly before or
+  after the months of the readings is refused, as a likely typing mistake.
+- A repeated reading counts once. Two different readings, or two different corrections, for one feed
+  and interval are refused.
+- An interval that a bill depends on is refused if it lacks one of the feeds or has a negative
+  reading, even when gaps are allowed, until it's corrected or excused. A feed that wasn't yet in
+  service needs readings of zero.
+- When gaps are allowed, a month that has some still needs one interval that isn't excused.
+- A bill or a reading from before `first_month` is refused. If service began partway through that
+  month, excuse the days before it.
+- Combined demand can be at most 10,000,000 kW, and a rate at most $10,000 per kW, so that the
+  arithmetic is exact. Readings and rates can have six decimal places, and a percentage two.
