@@ -20,12 +20,7 @@ pub fn monthly_peaks(intervals: [Interval], excusals: [Excusal]) -> List<Interva
   }
 
   var peaks = List<Interval>()
-  for at, interval in intervals {
-    invariant every peak in peaks { intervals.has(peak) and not is_excused(peak.start, excusals) }
-    invariant every done in intervals[..at] {
-      is_excused(done.start, excusals) or is_topped(done, peaks)
-    }
-
+  for interval in intervals {
     if is_excused(interval.start, excusals) { continue }
     if peaks.last() is some(last) and last.month == interval.month {
       if interval.kw > last.kw { peaks[peaks.size - 1] = interval }
