@@ -73,9 +73,9 @@ These are proved for every statement that `rebill` returns, given each interval'
 
 - A month is billed for the highest of its own peak, the ratchet's share of a peak in its look-back
   window, and the contract's minimum.
-- An interval that's named was measured, isn't excused, and gives exactly the billed demand. So a
-  ratcheted minimum never counts as a new peak.
-- Nothing outside a month and its look-back window affects its charge.
+- An interval that's named is a real one that isn't excused, and gives exactly the billed demand. So
+  a ratcheted minimum never counts as a new peak.
+- No interval outside a month and its look-back window affects its charge.
 - Excusing more intervals never raises a demand charge.
 - Each paid bill gets one line, at its month's rate. What was paid plus the adjustment is what's due,
   and the total is the sum of the adjustments.
