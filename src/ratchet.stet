@@ -53,6 +53,48 @@ pub spec fn is_explained(
   }
 }
 
+// The Peak and Minimum columns are at least as high as this interval requires.
+pub spec fn columns_cover(
+  demand: Demand,
+  interval: Interval,
+  ratchet: Ratchet,
+  month: YearMonth,
+) -> Bool {
+  if age(interval, month) == 0 {
+    demand.peak is some(peak) and peak.kw >= interval.kw
+  } else if 1 <= age(interval, month) <= ratchet.look_back_months {
+    demand.minimum_kw >= share_of(interval.kw, ratchet.percent)
+  } else {
+    true
+  }
+}
+
+// The interval is in the look-back window, and the Minimum column is the ratchet's share of it.
+pub spec fn sets_minimum(
+  demand: Demand,
+  interval: Interval,
+  ratchet: Ratchet,
+  month: YearMonth,
+) -> Bool {
+  1 <= age(interval, month) <= ratchet.look_back_months
+    and demand.minimum_kw == share_of(interval.kw, ratchet.percent)
+}
+
+// The Peak column is the month's highest interval, if it has any. The Minimum column is the higher
+// of the contract's minimum and the ratchet's share of the window's highest interval.
+pub spec fn has_right_columns(
+  demand: Demand,
+  intervals: [Interval],
+  ratchet: Ratchet,
+  month: YearMonth,
+) -> Bool {
+  (if demand.peak is some(peak) { intervals.has(peak) and age(peak, month) == 0 } else { true })
+    and demand.minimum_kw >= ratchet.minimum_kw
+    and (demand.minimum_kw == ratchet.minimum_kw
+      or any interval in intervals { sets_minimum(demand, interval, ratchet, month) })
+    and every interval in intervals { columns_cover(demand, interval, ratchet, month) }
+}
+
 // The month is billed for the highest of its own peak, the ratchet's share of each interval in the
 // look-back window, and the contract's minimum.
 pub spec fn is_right(
@@ -70,6 +112,7 @@ pub spec fn is_right(
 // ratcheted minimum can't become a peak. Of equal peaks, it names the first in the list.
 pub fn Ratchet.demand(self, month: YearMonth, peaks: [Interval]) -> Demand {
   claim is_right(result, peaks, self, month)
+  claim has_right_columns(result, peaks, self, month)
 
   peak = peaks.filter(each => each.month == month).max_by(each => each.kw)
   earlier = peaks.filter(each => @reaches(each.month, month)).max_by(each => each.kw)

@@ -1,7 +1,7 @@
 // Prices each paid month again, and compares that with what was paid.
 import time { YearMonth }
 import ./peaks { Excusal, is_excused, monthly_peaks }
-import ./ratchet { Demand, Interval, Ratchet, is_right }
+import ./ratchet { Demand, Interval, Ratchet, has_right_columns, is_right }
 import ./units { Charge, Rate, Usd, charge_for }
 
 // A demand charge that was paid, and the contract's rate for its month.
@@ -19,6 +19,7 @@ pub spec fn counted(intervals: [Interval], excusals: [Excusal]) -> [Interval] {
 pub spec fn settles(line: Line, bill: Bill, intervals: [Interval], ratchet: Ratchet) -> Bool {
   line.bill == bill
     and is_right(line.demand, intervals, ratchet, bill.month)
+    and has_right_columns(line.demand, intervals, ratchet, bill.month)
     and line.due == charge_for(line.demand.billed_kw, bill.rate)
     and bill.paid.units + line.adjustment.units == line.due.units
 }
