@@ -10,6 +10,8 @@ pub type Calendar { zone: zone.Zone, pub readonly interval: Duration } where int
 
 // Returns none if there's no time zone with this name.
 pub fn Calendar.of(time_zone: Str, interval_minutes: IntervalMinutes) -> Calendar? {
+  claim if result is some(calendar) { calendar.interval.micros() == interval_minutes * 60_000_000 }
+
   Calendar { zone: try tzdata.load(time_zone), interval: 1m * interval_minutes }
 }
 
@@ -21,11 +23,27 @@ pub fn Calendar.end_of(self, month: YearMonth) -> Moment {
   @start_of(next)
 }
 
+// One of the month's intervals starts at `start`: it's in the month, and a whole number of
+// intervals after the month began.
+pub spec fn Calendar.is_start(self, start: Moment, month: YearMonth) -> Bool {
+  @start_of(month) <= start
+    and start < @end_of(month)
+    and (start.micros() - @start_of(month).micros()) % @interval.micros() == 0
+}
+
 // When each of the month's intervals starts, in order.
 pub fn Calendar.starts(self, month: YearMonth) -> List<Moment> {
+  claim every start: Moment { result.has(start) == @is_start(start, month) }
+
   end = @end_of(month)
   var starts = List<Moment>(), start = @start_of(month)
   while start < end {
+    invariant start >= end or @is_start(start, month)
+    invariant every listed in starts { @is_start(listed, month) }
+    invariant every other: Moment {
+      if other < start and @is_start(other, month) { starts.has(other) }
+    }
+
     starts.push(start)
     start += @interval
   }
@@ -35,7 +53,22 @@ pub fn Calendar.starts(self, month: YearMonth) -> List<Moment> {
 
 // Returns the month of the interval that starts at `start`, or none if no interval starts then.
 pub fn Calendar.month_of(self, start: Moment) -> YearMonth? {
+  claim if result is some(found) { @is_start(start, found) }
+
+  // Time zones are only specified away from the ends of the years that a date can have.
+  claim every other: YearMonth {
+    if 0 < other.year < 9998 and @is_start(start, other) { result == other }
+  }
+
   on_the_clock = @zone.to_local(start).date.year_month()
+
+  prove every other: YearMonth {
+    if 0 < other.year < 9998 and @is_start(start, other) { 0 <= on_the_clock.months_until(other) }
+  }
+
+  prove every other: YearMonth {
+    if 0 < other.year < 9998 and @is_start(start, other) { on_the_clock.months_until(other) <= 1 }
+  }
 
   // A clock that goes back just after midnight shows the old month again, though it has ended.
   month = if start < @end_of(on_the_clock) { on_the_clock } else { try on_the_clock.plus_months(1) }
