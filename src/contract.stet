@@ -1,14 +1,11 @@
 // The contract's terms, and the rate that they give each paid bill.
 import time { YearMonth }
 import ./calendar { Calendar, IntervalMinutes }
+import ./meters { Feeds }
 import ./problem { Problem }
 import ./ratchet { Ratchet }
 import ./statement { Bill }
 import ./units { Charge, Rate }
-
-// A feed that was listed twice would be added twice.
-pub type Feeds = List<Text>
-  where not it.is_empty() and Set.of(it).size == it.size, "must name one or more feeds, each once"
 
 pub data Contract {
   time_zone: Text,  // An IANA name, such as America/Chicago.
