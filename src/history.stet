@@ -1,15 +1,57 @@
 // Gathers the intervals that the bills depend on, and makes sure that none was left out. A missing
 // interval may have been the peak, and the result would then be a refund that isn't owed.
 import time { YearMonth }
+import ./calendar { Calendar }
 import ./contract { Contract }
-import ./meters { Meters }
+import ./meters { Meters, add_up_to, can_be_added, is_blank }
 import ./peaks { Excusal, is_excused }
 import ./problem { Problem }
-import ./ratchet { Interval }
+import ./ratchet { Interval, months_between }
 
 // Whether an interval may have no readings at all. Allow that only if the missing intervals are
 // known not to be peaks, as in an extract of each month's highest ones.
 pub type Gaps = refused | allowed
+
+// The bill for `billed` depends on `month`: it's that month or in its look-back window, and service
+// had begun.
+pub spec fn depends_on(billed: YearMonth, month: YearMonth, contract: Contract) -> Bool {
+  months_between(contract.first_month, month) >= 0
+    and 0 <= months_between(month, billed) <= contract.ratchet.look_back_months
+}
+
+pub spec fn is_needed(month: YearMonth, billed: [YearMonth], contract: Contract) -> Bool {
+  any later in billed { depends_on(later, month, contract) }
+}
+
+// It's one of its month's intervals, and its demand is the sum of what the meters hold for it.
+pub spec fn is_metered(interval: Interval, meters: Meters) -> Bool {
+  meters.calendar.is_start(interval.start, interval.month)
+    and add_up_to(meters.draws_at(interval.start), interval.kw)
+}
+
+// One of the month's intervals starts then, and it isn't excused.
+pub spec fn is_billable(
+  start: Moment,
+  month: YearMonth,
+  calendar: Calendar,
+  excusals: [Excusal],
+) -> Bool {
+  calendar.is_start(start, month) and not is_excused(start, excusals)
+}
+
+// Each of the month's intervals that isn't excused has readings that can be added. If gaps are
+// allowed, it may have none instead, as long as another has some.
+pub spec fn is_complete(month: YearMonth, meters: Meters, excusals: [Excusal], gaps: Gaps) -> Bool {
+  every start: Moment {
+    if is_billable(start, month, meters.calendar, excusals)
+        and not can_be_added(meters.draws_at(start)) {
+      gaps is :allowed and is_blank(meters.draws_at(start)) and any other: Moment {
+        is_billable(other, month, meters.calendar, excusals)
+          and can_be_added(meters.draws_at(other))
+      }
+    }
+  }
+}
 
 // Returns the intervals of each billed month and its look-back window, in order.
 pub fn gather(
@@ -19,9 +61,37 @@ pub fn gather(
   excusals: [Excusal],
   gaps: Gaps,
 ) -> List<Interval> {
+  claim succeeds == every month: YearMonth {
+    if is_needed(month, billed, contract) { is_complete(month, meters, excusals, gaps) }
+  }
+
+  claim if succeeds {
+    every interval: Interval {
+      result.has(interval)
+        == (is_needed(interval.month, billed, contract) and is_metered(interval, meters))
+    }
+  }
+
   last_month = billed.max() else return []
   var intervals = List<Interval>()
-  for month in contract.first_month.through(last_month) {
+  months = contract.first_month.through(last_month)
+  prove months.size == max(0, months_between(contract.first_month, last_month) + 1)
+  prove every at, month in months { months_between(contract.first_month, month) == at }
+  for done, month in months {
+    invariant every earlier: YearMonth {
+      if is_needed(earlier, billed, contract)
+          and months_between(contract.first_month, earlier) < done {
+        is_complete(earlier, meters, excusals, gaps)
+      }
+    }
+
+    invariant every interval: Interval {
+      intervals.has(interval)
+        == (is_needed(interval.month, billed, contract)
+          and is_metered(interval, meters)
+          and months_between(contract.first_month, interval.month) < done)
+    }
+
     if billed.any(later => later == month or contract.ratchet.reaches(month, later)) {
       intervals.append(intervals_in(month, meters, excusals, gaps))
     }
@@ -36,8 +106,33 @@ fn intervals_in(
   excusals: [Excusal],
   gaps: Gaps,
 ) -> List<Interval> {
+  claim succeeds == is_complete(month, meters, excusals, gaps)
+  claim if succeeds {
+    every interval: Interval {
+      result.has(interval) == (interval.month == month and is_metered(interval, meters))
+    }
+  }
+
   var intervals = List<Interval>(), first_gap: Moment? = none
-  for start in meters.calendar.starts(month) {
+  starts = meters.calendar.starts(month)
+  for done, start in starts {
+    invariant every interval in intervals {
+      interval.month == month and is_metered(interval, meters)
+    }
+
+    invariant every earlier in starts[..done] {
+      if can_be_added(meters.draws_at(earlier)) {
+        any interval in intervals { interval.start == earlier }
+      } else {
+        is_excused(earlier, excusals)
+          or (is_blank(meters.draws_at(earlier)) and first_gap is not none)
+      }
+    }
+
+    invariant if first_gap is some(gap) {
+      is_billable(gap, month, meters.calendar, excusals) and not can_be_added(meters.draws_at(gap))
+    }
+
     combined = meters.combined(start) catch problem {
       // An excused interval can't affect a bill, so its readings needn't make sense.
       if is_excused(start, excusals) { continue }

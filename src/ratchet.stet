@@ -22,8 +22,12 @@ pub fn Ratchet.reaches(self, earlier: YearMonth, month: YearMonth) -> Bool {
 }
 
 // Claims count months for themselves, so that a slip in `reaches` can't hide behind them.
+pub spec fn months_between(earlier: YearMonth, later: YearMonth) -> Int {
+  12 * later.year + later.month - (12 * earlier.year + earlier.month)
+}
+
 pub spec fn age(interval: Interval, month: YearMonth) -> Int {
-  12 * month.year + month.month - (12 * interval.month.year + interval.month.month)
+  months_between(interval.month, month)
 }
 
 // The bill is at least as high as this interval requires.
