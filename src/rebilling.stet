@@ -5,13 +5,14 @@ import json { Json }
 import time { YearMonth }
 import ./contract { is_in_force }
 import ./corrections
-import ./history
+import ./history { depends_on }
 import ./meters { Meters }
-import ./peaks
+import ./peaks { is_excused }
 import ./problem
 import ./ratchet
-import ./statement { counted, settle, settles }
-import ./units { Charge, Usd }
+import ./rules { counts, is_billed_rightly, is_shown_rightly, supplied }
+import ./statement { counted, settle }
+import ./units { Charge, Usd, charge_for }
 
 pub type Contract = contract.Contract
 pub type Corrections = corrections.Corrections
@@ -53,26 +54,60 @@ pub fn rebill(account: Account, readings: [Reading], gaps: Gaps = :refused) -> S
     result.total.units == result.lines.sum(line => line.adjustment.units)
   }
 
-  // Each line follows the ratchet, over the intervals that aren't excused.
-  claim if succeeds and combined_demand(account, readings, gaps) returns measured {
+  claim if succeeds {
     every line in result.lines {
-      settles(
-        line,
-        line.bill,
-        counted(measured, account.corrections.excusals),
-        account.contract.ratchet,
-      )
+      line.due == charge_for(line.demand.billed_kw, line.bill.rate)
+        and line.bill.paid.units + line.adjustment.units == line.due.units
+    }
+  }
+
+  // Each line follows from the readings, the corrections and the ratchet.
+  claim if succeeds {
+    every line in result.lines {
+      is_billed_rightly(line.demand, line.bill.month, account, readings)
+        and is_shown_rightly(line.demand, line.bill.month, account, readings)
     }
   }
 
   bills = account.contract.bills(account.paid_bills)
   intervals = combined_demand(account, readings, gaps)
   lines = settle(bills, account.contract.ratchet, intervals, account.corrections.excusals)
+  prove every line in lines {
+    is_billed_rightly(line.demand, line.bill.month, account, readings)
+      and is_shown_rightly(line.demand, line.bill.month, account, readings)
+  } by {
+    prove account.paid_bills.has(line.bill.month)
+    prove statement.settles(
+      line,
+      line.bill,
+      counted(intervals, account.corrections.excusals),
+      account.contract.ratchet,
+    )
+    rules.follows_from_intervals(
+      line.demand,
+      line.bill.month,
+      account,
+      readings,
+      counted(intervals, account.corrections.excusals),
+    )
+  }
+
   Statement { total: lines.sum(line => line.adjustment), lines }
 }
 
 // Returns the corrected demand of each interval that the paid bills depend on, excused or not.
 fn combined_demand(account: Account, readings: [Reading], gaps: Gaps) -> List<Interval> {
+  claim if succeeds {
+    every month, _ in account.paid_bills {
+      rules.are_those_that_count(
+        counted(result, account.corrections.excusals),
+        month,
+        account,
+        readings,
+      )
+    }
+  }
+
   terms = account.contract
   var site = Meters.of(terms.calendar(), terms.feeds, readings)
 
@@ -83,5 +118,6 @@ fn combined_demand(account: Account, readings: [Reading], gaps: Gaps) -> List<In
 
   account.corrections.check(site)
   site.correct(account.corrections.readings)
+  prove every start: Moment { site.draws_at(start) == supplied(account, readings, start) }
   history.gather(terms, account.paid_bills.keys(), site, account.corrections.excusals, gaps)
 }
