@@ -37,8 +37,16 @@ fn Contract.rate_in(self, month: YearMonth) -> Rate? {
   @rates[latest]
 }
 
+// Each paid month is after service began, and has a rate.
+pub spec fn Contract.can_bill(self, paid: Map<YearMonth, Charge>) -> Bool {
+  every month, _ in paid {
+    month >= @first_month and any since, _ in @rates { since <= month }
+  }
+}
+
 // Returns a bill for each month that was paid, earliest first.
 pub fn Contract.bills(self, paid: Map<YearMonth, Charge>) -> List<Bill> {
+  claim succeeds == @can_bill(paid)
   claim if succeeds { result.map(bill => bill.month) == paid.keys().sorted() }
   claim if succeeds {
     every bill in result {

@@ -10,7 +10,7 @@ import ./meters { Meters }
 import ./peaks { is_excused }
 import ./problem
 import ./ratchet
-import ./rules { counts, is_billed_rightly, is_shown_rightly, supplied }
+import ./rules { has_sound_readings, counts, is_billed_rightly, is_shown_rightly, supplied }
 import ./statement { counted, settle }
 import ./units { Charge, Usd, charge_for }
 
@@ -38,6 +38,11 @@ pub data Statement { lines: List<Line>, total: Usd }
 
 // Returns a line for each paid bill, earliest first, or fails with a Problem.
 pub fn rebill(account: Account, readings: [Reading], gaps: Gaps = :refused) -> Statement {
+  // A sound account is never refused, and any other always is.
+  claim succeeds
+    == (account.contract.can_bill(account.paid_bills)
+      and has_sound_readings(account, readings, gaps))
+
   // Each paid bill is settled once, at its own month's rate.
   claim if succeeds {
     result.lines.map(line => line.bill.month) == account.paid_bills.keys().sorted()
@@ -97,6 +102,7 @@ pub fn rebill(account: Account, readings: [Reading], gaps: Gaps = :refused) -> S
 
 // Returns the corrected demand of each interval that the paid bills depend on, excused or not.
 fn combined_demand(account: Account, readings: [Reading], gaps: Gaps) -> List<Interval> {
+  claim succeeds == has_sound_readings(account, readings, gaps)
   claim if succeeds {
     every month, _ in account.paid_bills {
       rules.are_those_that_count(
@@ -110,6 +116,10 @@ fn combined_demand(account: Account, readings: [Reading], gaps: Gaps) -> List<In
 
   terms = account.contract
   var site = Meters.of(terms.calendar(), terms.feeds, readings)
+  spec read = rules.months_read(readings, site.calendar)
+  prove every month: YearMonth { site.months.has(month) == read.has(month) }
+  prove every month: YearMonth { site.months.keys().has(month) == read.has(month) }
+  proof corrections.fit_ignores_order(account.corrections, site.months.keys(), read, site.calendar)
 
   // If `first_month` were set too late, skipping these would drop the minimums that they set.
   for month in site.months {
@@ -119,5 +129,11 @@ fn combined_demand(account: Account, readings: [Reading], gaps: Gaps) -> List<In
   account.corrections.check(site)
   site.correct(account.corrections.readings)
   prove every start: Moment { site.draws_at(start) == supplied(account, readings, start) }
+  prove rules.fit_together(account, readings, site.calendar)
+  prove every month: YearMonth {
+    history.is_complete(month, site, account.corrections.excusals, gaps)
+      == rules.is_supplied(month, account, readings, site.calendar, gaps)
+  }
+
   history.gather(terms, account.paid_bills.keys(), site, account.corrections.excusals, gaps)
 }

@@ -2,8 +2,8 @@
 // claims use these, so they say nothing of how the readings are stored or gathered.
 import time { YearMonth }
 import ./calendar { Calendar }
-import ./history { depends_on, is_billable }
-import ./meters { Draw, Reading, add_up_to, recorded }
+import ./history { Gaps, depends_on, is_billable, is_needed }
+import ./meters { Draw, Reading, add_up_to, all_fit, can_be_added, is_blank, recorded }
 import ./ratchet {
   Demand, Interval, age, columns_cover, covers, has_right_columns, is_right, sets_minimum,
 }
@@ -76,6 +76,52 @@ pub spec fn is_shown_rightly(
     and every interval: Interval {
       if counts(interval, month, account, readings) {
         columns_cover(demand, interval, ratchet, month)
+      }
+    }
+}
+
+// The months that have a reading, not counting corrections.
+pub spec fn months_read(readings: [Reading], calendar: Calendar) -> [YearMonth] {
+  readings.filter_map(reading => calendar.month_of(reading.start))
+}
+
+// The readings and the corrections fit the contract, and each other.
+pub spec fn fit_together(account: Account, readings: [Reading], calendar: Calendar) -> Bool {
+  all_fit(readings, calendar, account.contract.feeds)
+    and all_fit(account.corrections.readings, calendar, account.contract.feeds)
+    and account.corrections.fit(months_read(readings, calendar), calendar)
+    and every month in months_read(readings, calendar) { month >= account.contract.first_month }
+}
+
+// Each of the month's intervals that isn't excused has readings that can be added. If gaps are
+// allowed, it may have none instead, as long as another has some.
+pub spec fn is_supplied(
+  month: YearMonth,
+  account: Account,
+  readings: [Reading],
+  calendar: Calendar,
+  gaps: Gaps,
+) -> Bool {
+  excusals = account.corrections.excusals
+  every start: Moment {
+    if is_billable(start, month, calendar, excusals)
+        and not can_be_added(supplied(account, readings, start)) {
+      gaps is :allowed and is_blank(supplied(account, readings, start)) and any other: Moment {
+        is_billable(other, month, calendar, excusals)
+          and can_be_added(supplied(account, readings, other))
+      }
+    }
+  }
+}
+
+// The time zone is known, the inputs fit together, and no month that a bill depends on is lacking.
+pub spec fn has_sound_readings(account: Account, readings: [Reading], gaps: Gaps) -> Bool {
+  terms = account.contract
+  Calendar.of(terms.time_zone, terms.interval_minutes) is some(calendar)
+    and fit_together(account, readings, calendar)
+    and every month: YearMonth {
+      if is_needed(month, account.paid_bills.keys(), terms) {
+        is_supplied(month, account, readings, calendar, gaps)
       }
     }
 }
