@@ -1,44 +1,156 @@
-// The harms that rebilling must never do. Each compares two whole settlements, and says nothing
-// about how a bill is worked out.
-import ./peaks { Excusal }
-import ./ratchet { Interval, Ratchet, age }
-import ./statement { Bill, settle }
+// The harms that rebilling must never do. Each compares one month's lines from two calls of
+// `rebill`, and says nothing about how a bill is worked out.
+import time { YearMonth }
+import ./calendar { Calendar }
+import ./contract { Contract, is_in_force }
+import ./meters { all_fit, recorded }
+import ./peaks { is_excused }
+import ./ratchet { months_between }
+import ./rebilling { Account, Gaps, Interval, Line, Reading, rebill }
+import ./rules { counts, has_sound_readings, is_billed_rightly, supplied }
+import ./units { charge_for }
 
-// Excusing more intervals never raises any month's demand charge.
-pub proof fn excusing_never_raises_a_charge(
-  bills: [Bill],
-  ratchet: Ratchet,
-  intervals: [Interval],
-  fewer: [Excusal],
-  more: [Excusal],
-  at: Size,
-) {
-  require at < bills.size
-  require every excusal in fewer { more.has(excusal) }
+// The arguments of one call of `rebill`.
+pub data Request { account: Account, readings: List<Reading>, gaps: Gaps }
 
-  claim settle(bills, ratchet, intervals, more)[at].due
-    <= settle(bills, ratchet, intervals, fewer)[at].due
+// Returns the statement's line for `month`, or none if the request is refused or has no such bill.
+pub fn Request.line_for(self, month: YearMonth) -> Line? {
+  claim (result is not none)
+    == (@account.paid_bills.has(month)
+      and @account.contract.can_bill(@account.paid_bills)
+      and has_sound_readings(@account, @readings, @gaps))
+  claim if result is some(line) { @is_charged_by(line, month) }
+
+  statement = rebill(@account, @readings, @gaps) catch _ { return none }
+  statement.lines.first_where(line => line.bill.month == month)
 }
 
-// Two histories that agree on a month and its look-back window give it the same charge. So an older
-// peak can't affect it, either directly or through the minimums that it set in between.
-pub proof fn only_the_window_matters(
-  bills: [Bill],
-  ratchet: Ratchet,
-  one: [Interval],
-  other: [Interval],
-  excusals: [Excusal],
-  at: Size,
+// What these proofs need of `rebill`'s claims.
+pub spec fn Request.is_charged_by(self, line: Line, month: YearMonth) -> Bool {
+  has_sound_readings(@account, @readings, @gaps)
+    and is_billed_rightly(line.demand, month, @account, @readings)
+    and is_in_force(line.bill.rate, @account.contract.rates, month)
+    and line.due == charge_for(line.demand.billed_kw, line.bill.rate)
+}
+
+// Excusing more time never raises a month's demand charge, however the excusals are written.
+pub proof fn excusing_never_raises_a_charge(fewer: Request, more: Request, month: YearMonth) {
+  require identical(more.account.contract, fewer.account.contract)
+  require more.readings == fewer.readings
+  require more.account.corrections.readings == fewer.account.corrections.readings
+  require every start: Moment {
+    if is_excused(start, fewer.account.corrections.excusals) {
+      is_excused(start, more.account.corrections.excusals)
+    }
+  }
+
+  claim if fewer.line_for(month) returns some(before) and more.line_for(month) returns some(after) {
+    after.due <= before.due
+  }
+
+  fewer_intervals_cost_no_more(more, fewer, month)
+}
+
+// One of the intervals of `month` or of its look-back window starts then.
+pub spec fn is_in_window(start: Moment, month: YearMonth, terms: Contract) -> Bool {
+  Calendar.of(terms.time_zone, terms.interval_minutes) is some(calendar)
+    and any earlier: YearMonth {
+      calendar.is_start(start, earlier)
+        and 0 <= months_between(earlier, month) <= terms.ratchet.look_back_months
+    }
+}
+
+// Both requests have the same readings and corrections for this interval, in whatever order.
+pub spec fn agree_at(start: Moment, one: Request, other: Request) -> Bool {
+  is_excused(start, one.account.corrections.excusals)
+      == is_excused(start, other.account.corrections.excusals)
+    and have_same_at(start, one.readings, other.readings)
+    and have_same_at(start, one.account.corrections.readings, other.account.corrections.readings)
+}
+
+spec fn have_same_at(start: Moment, one: [Reading], other: [Reading]) -> Bool {
+  (every reading in one { reading.start != start or other.has(reading) })
+    and every reading in other { reading.start != start or one.has(reading) }
+}
+
+// Two requests that agree on a month and its look-back window give it the same charge, whichever
+// other bills were paid. So an older peak can't affect it, either directly or through the minimums
+// that it set in between.
+pub proof fn only_the_window_matters(one: Request, other: Request, month: YearMonth) {
+  require identical(one.account.contract, other.account.contract)
+  require every start: Moment {
+    if is_in_window(start, month, one.account.contract) { agree_at(start, one, other) }
+  }
+
+  claim if one.line_for(month) returns some(ones) and other.line_for(month) returns some(others) {
+    ones.due == others.due
+  }
+
+  if one.line_for(month) returns some(_) and other.line_for(month) returns some(_) {
+    prove every start: Moment {
+      if agree_at(start, one, other) {
+        supplied(one.account, one.readings, start) == supplied(other.account, other.readings, start)
+      }
+    } by {
+      agreeing_requests_supply_the_same(start, one, other)
+    }
+
+    prove every interval: Interval {
+      counts(interval, month, one.account, one.readings)
+        == counts(interval, month, other.account, other.readings)
+    }
+
+    fewer_intervals_cost_no_more(one, other, month)
+    fewer_intervals_cost_no_more(other, one, month)
+  }
+}
+
+proof fn agreeing_requests_supply_the_same(start: Moment, one: Request, other: Request) {
+  require identical(one.account.contract, other.account.contract)
+  require has_sound_readings(one.account, one.readings, one.gaps)
+  require has_sound_readings(other.account, other.readings, other.gaps)
+  require agree_at(start, one, other)
+
+  claim supplied(one.account, one.readings, start) == supplied(other.account, other.readings, start)
+
+  terms = one.account.contract
+  if Calendar.of(terms.time_zone, terms.interval_minutes) is some(calendar) {
+    same_readings_record_the_same(start, one.readings, other.readings, calendar, terms.feeds)
+    same_readings_record_the_same(
+      start, one.account.corrections.readings, other.account.corrections.readings, calendar,
+      terms.feeds,
+    )
+  }
+}
+
+proof fn same_readings_record_the_same(
+  start: Moment,
+  one: [Reading],
+  other: [Reading],
+  calendar: Calendar,
+  feeds: [Text],
 ) {
-  require at < bills.size
-  require every interval in one {
-    if 0 <= age(interval, bills[at].month) <= ratchet.look_back_months { other.has(interval) }
+  require all_fit(one, calendar, feeds), all_fit(other, calendar, feeds)
+  require have_same_at(start, one, other)
+
+  claim every feed in feeds { recorded(one, feed, start) == recorded(other, feed, start) }
+}
+
+// If every interval that counts for `low` counts for `high` too, `low` is charged no more.
+proof fn fewer_intervals_cost_no_more(low: Request, high: Request, month: YearMonth) {
+  require identical(low.account.contract, high.account.contract)
+  require every interval: Interval {
+    if counts(interval, month, low.account, low.readings) {
+      counts(interval, month, high.account, high.readings)
+    }
   }
 
-  require every interval in other {
-    if 0 <= age(interval, bills[at].month) <= ratchet.look_back_months { one.has(interval) }
+  claim if low.line_for(month) returns some(lows) and high.line_for(month) returns some(highs) {
+    lows.due <= highs.due
   }
 
-  claim settle(bills, ratchet, one, excusals)[at].due
-    == settle(bills, ratchet, other, excusals)[at].due
+  if low.line_for(month) returns some(lows) and high.line_for(month) returns some(highs) {
+    prove lows.demand.billed_kw <= highs.demand.billed_kw
+    prove lows.bill.rate == highs.bill.rate
+  }
 }
