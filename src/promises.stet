@@ -3,7 +3,8 @@
 import time { YearMonth }
 import ./calendar { Calendar }
 import ./contract { Contract, is_in_force }
-import ./meters { all_fit, recorded }
+import ./history { is_needed }
+import ./meters { all_fit, can_be_added, recorded }
 import ./peaks { is_excused }
 import ./ratchet { months_between }
 import ./rebilling { Account, Gaps, Interval, Line, Reading, rebill }
@@ -102,6 +103,63 @@ pub proof fn only_the_window_matters(one: Request, other: Request, month: YearMo
 
     fewer_intervals_cost_no_more(one, other, month)
     fewer_intervals_cost_no_more(other, one, month)
+  }
+}
+
+// Unless gaps were allowed, no refund comes from readings that were left out: supplying the rest
+// changes no charge.
+pub proof fn forgotten_readings_change_nothing(partial: Request, full: Request, month: YearMonth) {
+  require partial.gaps is :refused
+  require identical(full.account, partial.account)
+  require every reading in partial.readings { full.readings.has(reading) }
+
+  claim if partial.line_for(month) returns some(before)
+      and full.line_for(month) returns some(after) {
+    after.due == before.due
+  }
+
+  terms = partial.account.contract
+  if partial.line_for(month) returns some(_)
+      and full.line_for(month) returns some(_)
+      and Calendar.of(terms.time_zone, terms.interval_minutes) is some(calendar) {
+    prove every start: Moment {
+      if can_be_added(supplied(partial.account, partial.readings, start)) {
+        supplied(full.account, full.readings, start)
+          == supplied(partial.account, partial.readings, start)
+      }
+    } by {
+      more_readings_record_the_same(start, partial.readings, full.readings, calendar, terms.feeds)
+      prove every at, feed in terms.feeds {
+        supplied(partial.account, partial.readings, start)[at] is not none
+      }
+    }
+
+    prove every interval: Interval {
+      if counts(interval, month, full.account, full.readings) {
+        counts(interval, month, partial.account, partial.readings)
+      }
+    } by {
+      prove is_needed(interval.month, partial.account.paid_bills.keys(), terms)
+      prove can_be_added(supplied(partial.account, partial.readings, interval.start))
+    }
+
+    fewer_intervals_cost_no_more(partial, full, month)
+    fewer_intervals_cost_no_more(full, partial, month)
+  }
+}
+
+proof fn more_readings_record_the_same(
+  start: Moment,
+  fewer: [Reading],
+  more: [Reading],
+  calendar: Calendar,
+  feeds: [Text],
+) {
+  require all_fit(more, calendar, feeds)
+  require every reading in fewer { more.has(reading) }
+
+  claim every feed in feeds {
+    if recorded(fewer, feed, start) is some(draw) { recorded(more, feed, start) == draw }
   }
 }
 
