@@ -38,6 +38,9 @@ pub data Statement { lines: List<Line>, total: Usd }
 
 // Returns a line for each paid bill, earliest first, or fails with a Problem.
 pub fn rebill(account: Account, readings: [Reading], gaps: Gaps = :refused) -> Statement {
+  claim never panics
+  claim terminates
+
   // A sound account is never refused, and any other always is.
   claim succeeds
     == (account.contract.can_bill(account.paid_bills)
@@ -95,6 +98,18 @@ pub fn rebill(account: Account, readings: [Reading], gaps: Gaps = :refused) -> S
       readings,
       counted(intervals, account.corrections.excusals),
     )
+  }
+
+  // The total fits, since a calendar names only so many months.
+  proof pigeonhole_in_range(
+    account.paid_bills.keys(),
+    month => 12 * month.year + month.month - 1,
+    0,
+    120_000,
+  )
+  prove lines.size <= 120_000
+  prove every line in lines {
+    -10_000_000_000_000 <= line.adjustment.units <= 10_000_000_000_000
   }
 
   Statement { total: lines.sum(line => line.adjustment), lines }
