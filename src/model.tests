@@ -1,6 +1,7 @@
 // Compares the whole library with a slow, plain model of the spec, which shares no code with it.
+import ./mistakes { Mistake, make }
 import ./ratchet { Control, Demand }
-import ./rebilling { Gaps, Interval, Line, Problem, Statement, rebill }
+import ./rebilling { Gaps, Interval, Line, Problem, Reading, Statement, rebill }
 import ./sites { Case, Site, Stretch, month_at }
 import ./statement { Bill }
 import ./units { Usd }
@@ -22,6 +23,8 @@ fn corrected_draws(case: Case) -> Draws {
 
 fn survey(case: Case, draws: Draws, index: Int) -> Survey {
   terms = case.account.contract
+  if month_at(index) < terms.first_month { return Survey {} }
+
   first = case.clock.start_of(index)
   length = 1m * terms.interval_minutes
   var found = Survey {}, first_gap: Moment? = none
@@ -34,12 +37,20 @@ fn survey(case: Case, draws: Draws, index: Int) -> Survey {
     }
 
     for feed in terms.feeds {
-      if not by_feed.has(feed) {
-        found.problems.push(:missing_reading(feed, case.clock.text(start)))
+      match by_feed.get(feed) {
+        none => found.problems.push(:missing_reading(feed, case.clock.text(start)))
+        some(draw) if draw < 0 =>
+          found.problems.push(:negative_reading(feed, case.clock.text(start)))
+        some(_) => {}
       }
     }
 
     kw = (by_feed.values().sum() + 500_000) / 1_000_000
+    if kw > 10_000_000 {
+      found.problems.push(:demand_too_high(case.clock.text(start)))
+      continue
+    }
+
     if kw > (found.peak?.kw else -1) { found.peak = Interval { start, month: month_at(index), kw } }
   }
 
@@ -79,17 +90,91 @@ fn demand(case: Case, months: [Survey]) -> Demand {
   Demand { peak, minimum_kw, billed_kw, control }
 }
 
+// When each month begins, from the one before the six months to the second after them.
+fn month_starts(case: Case) -> List<Moment> { List.filled_by(9, at => case.clock.start_of(at - 1)) }
+
+fn month_index(starts: [Moment], at: Moment) -> Int { starts.count(start => start <= at) - 2 }
+
+// Every zone here is off UTC by whole half hours, and shifts by a whole hour.
+fn is_on_the_grid(case: Case, starts: [Moment], at: Moment) -> Bool {
+  (at - starts[0]) % (1m * case.account.contract.interval_minutes) == 0s
+}
+
+fn misfits(case: Case, starts: [Moment], readings: [Reading]) -> List<Problem> {
+  var problems = List<Problem>(), seen = Map<(Moment, Text), Int>()
+  for reading in readings {
+    if not case.account.contract.feeds.has(reading.feed) {
+      problems.push(:unknown_feed(reading.feed))
+    }
+
+    if not is_on_the_grid(case, starts, reading.start) {
+      problems.push(:off_the_grid(case.clock.text(reading.start)))
+    }
+
+    if seen.get_or_insert((reading.start, reading.feed), reading.kw.units) != reading.kw.units {
+      problems.push(:conflicting_readings(reading.feed, case.clock.text(reading.start)))
+    }
+  }
+
+  problems
+}
+
+// The reasons to refuse a case, whichever months are billed.
+fn input_problems(case: Case) -> List<Problem> {
+  terms = case.account.contract
+  corrections = case.account.corrections
+  starts = month_starts(case)
+  var problems = misfits(case, starts, case.readings) + misfits(case, starts, corrections.readings)
+  if terms.time_zone != case.clock.zone { problems.push(:unknown_time_zone(terms.time_zone)) }
+
+  read = Set.of(case.readings.map(reading => month_index(starts, reading.start))).keys()
+  for index in read {
+    if month_at(index) < terms.first_month { problems.push(:before_service(month_at(index))) }
+  }
+
+  var spans = corrections.readings.map(reading => (reading.start, reading.start))
+  for excusal in corrections.excusals {
+    if excusal.end <= excusal.start {
+      problems.push(:empty_excusal(case.clock.text(excusal.start)))
+    }
+
+    for bound in [excusal.start, excusal.end] {
+      if not is_on_the_grid(case, starts, bound) {
+        problems.push(:off_the_grid(case.clock.text(bound)))
+      }
+    }
+
+    spans.push((excusal.start, excusal.end - 1s))
+  }
+
+  for (first, last) in spans {
+    if read.all(index => month_index(starts, last) < index)
+        or read.all(index => month_index(starts, first) > index) {
+      problems.push(:stray_correction(case.clock.text(first)))
+    }
+  }
+
+  problems
+}
+
 // Returns the statement, and every reason to refuse the case instead.
 fn model(case: Case) -> (Statement, List<Problem>) {
+  terms = case.account.contract
   draws = corrected_draws(case)
   surveys = List.filled_by(6, index => survey(case, draws, index))
-  var expected = Statement { lines: [], total: 0 }, problems = List<Problem>()
+  var expected = Statement { lines: [], total: 0 }, problems = input_problems(case)
   for index in 0..6 {
     paid = case.account.paid_bills.get(month_at(index)) else continue
     months = window(case, surveys, index)
     for month in months { problems.extend(month.problems) }
 
-    bill = Bill { month: month_at(index), rate: if index < 3 { 9 } else { 12.345 }, paid }
+    if month_at(index) < terms.first_month { problems.push(:before_service(month_at(index))) }
+    since = terms.rates.keys().filter(month => month <= month_at(index)).max() else {
+      problems.push(:no_rate(month_at(index)))
+      continue
+    }
+
+    bill = Bill { month: month_at(index), rate: terms.rates[since], paid }
     billed = demand(case, months)
     due = Usd.units((billed.billed_kw * bill.rate.units + 5000) / 10_000)
     expected.lines.push(Line { bill, demand: billed, due, adjustment: due - paid })
@@ -115,6 +200,16 @@ fn expect_agreement(case: Case) {
 
 test "rebilling agrees with the model" (site: Site, gaps: Gaps) {
   expect_agreement(site.case(gaps))
+}
+
+test "a mistake is refused just when the model refuses it, and for one of its reasons" (
+  site: Site,
+  gaps: Gaps,
+  mistake: Mistake,
+) {
+  var case = site.case(gaps)
+  make(mistake, site, edit case)
+  expect_agreement(case)
 }
 
 test "excusing one more stretch never raises a charge" (site: Site, gaps: Gaps, stretch: Stretch) {
