@@ -15,10 +15,28 @@ pub fn Calendar.of(time_zone: Str, interval_minutes: IntervalMinutes) -> Calenda
   Calendar { zone: try tzdata.load(time_zone), interval: 1m * interval_minutes }
 }
 
-pub fn Calendar.start_of(self, month: YearMonth) -> Moment { @zone.start_of_day(month.first_day()) }
+// The month that the site's clock shows.
+pub spec fn Calendar.shows(self, moment: Moment) -> YearMonth {
+  @zone.to_local(moment).date.year_month()
+}
+
+// The first moment at which the site's clock has reached the month.
+pub fn Calendar.start_of(self, month: YearMonth) -> Moment {
+  // Time zones are only specified away from the ends of the years that a date can have.
+  claim if 0 < month.year < 9999 {
+    @shows(result) >= month
+      and every earlier: Moment { earlier >= result or @shows(earlier) < month }
+  }
+
+  @zone.start_of_day(month.first_day())
+}
 
 // The first moment after the month.
 pub fn Calendar.end_of(self, month: YearMonth) -> Moment {
+  claim every later: YearMonth {
+    if month.months_until(later) == 1 { result == @start_of(later) }
+  }
+
   next = month.plus_months(1) else return @zone.start_of_day(month.last_day()) + 24h
   @start_of(next)
 }
@@ -54,8 +72,6 @@ pub fn Calendar.starts(self, month: YearMonth) -> List<Moment> {
 // Returns the month of the interval that starts at `start`, or none if no interval starts then.
 pub fn Calendar.month_of(self, start: Moment) -> YearMonth? {
   claim if result is some(found) { @is_start(start, found) }
-
-  // Time zones are only specified away from the ends of the years that a date can have.
   claim every other: YearMonth {
     if 0 < other.year < 9998 and @is_start(start, other) { result == other }
   }
