@@ -1,6 +1,6 @@
 #!/usr/bin/env python3
 """Rebills ten years of 15-minute readings on eight feeds (2.8 million rows) with the built program,
-and compares each month with a calculation of its own."""
+and compares all that it prints with a calculation of its own."""
 import json
 import os
 import random
@@ -81,21 +81,30 @@ def expected_months(peaks):
         window = history[max(0, index - LOOK_BACK) : index]
         highest, highest_start = max(window, key=lambda peak: peak[0], default=(0, None))
         minimum = rounded(highest * Decimal("0.75"))
-        control = ("peak", start) if kw >= minimum else ("ratchet", highest_start)
-        yield month, rounded(max(kw, minimum) * RATE, "0.01") - PAID, *control
+        due = rounded(max(kw, minimum) * RATE, "0.01")
+        own = {"type": "peak", "start": start, "kw": kw}
+        ratchet = {"type": "ratchet", "start": highest_start, "kw": highest}
+        yield {
+            "month": month,
+            "peak_kw": kw,
+            "minimum_kw": minimum,
+            "billed_kw": max(kw, minimum),
+            "due": due,
+            "paid": PAID,
+            "adjustment": due - PAID,
+            "control": own if kw >= minimum else ratchet,
+        }
 
 
 expected = list(expected_months(write_inputs()))
-assert len(expected) == 120 and {month[2] for month in expected} == {"peak", "ratchet"}
+assert len(expected) == 120
+assert {month["control"]["type"] for month in expected} == {"peak", "ratchet"}
 
 began = time.monotonic()
 command = [os.environ["PROGRAM"], "account.json", *(f"{feed}.csv" for feed in FEEDS), "--json"]
 statement = json.loads(subprocess.check_output(command), parse_float=Decimal)
 print(f"rebilled in {time.monotonic() - began:.1f} s")
 
-found = [
-    (month["month"], month["adjustment"], month["control"]["type"], month["control"]["start"])
-    for month in statement["months"]
-]
+found = statement["months"]
 assert found == expected, [pair for pair in zip(found, expected) if pair[0] != pair[1]]
-assert statement["total"] == sum(month[1] for month in expected)
+assert statement["total"] == sum(month["adjustment"] for month in expected)
