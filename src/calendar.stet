@@ -57,10 +57,6 @@ pub fn Calendar.starts(self, month: YearMonth) -> List<Moment> {
   var starts = List<Moment>(), start = @start_of(month)
   while start < end {
     invariant start >= end or @is_start(start, month)
-    invariant every listed in starts { @is_start(listed, month) }
-    invariant every other: Moment {
-      if other < start and @is_start(other, month) { starts.has(other) }
-    }
 
     starts.push(start)
     start += @interval

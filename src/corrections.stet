@@ -39,14 +39,6 @@ pub proof fn fit_ignores_order(
   require every month: YearMonth { one.has(month) == other.has(month) }
 
   claim corrections.fit(one, calendar) == corrections.fit(other, calendar)
-
-  prove every month in one { other.has(month) }
-  prove every month in other { one.has(month) }
-  prove every start: Moment {
-    every end: Moment {
-      overlaps(start, end, one, calendar) == overlaps(start, end, other, calendar)
-    }
-  }
 }
 
 pub fn Corrections.check(self, meters: Meters) {

@@ -165,7 +165,6 @@ pub fn Meters.combined(self, start: Moment) -> Kw? {
   }
 
   prove held[..@feeds.size] == held
-  prove held[0] is not none
   whole_kilowatts(draws) else fail Problem.demand_too_high(@calendar.text(start))
 }
 

@@ -3,7 +3,6 @@
 import time { YearMonth }
 import ./calendar { Calendar }
 import ./contract { Contract, is_in_force }
-import ./history { is_needed }
 import ./meters { all_fit, can_be_added, recorded }
 import ./peaks { is_excused }
 import ./ratchet { months_between }
@@ -96,11 +95,6 @@ pub proof fn only_the_window_matters(one: Request, other: Request, month: YearMo
       agreeing_requests_supply_the_same(start, one, other)
     }
 
-    prove every interval: Interval {
-      counts(interval, month, one.account, one.readings)
-        == counts(interval, month, other.account, other.readings)
-    }
-
     fewer_intervals_cost_no_more(one, other, month)
     fewer_intervals_cost_no_more(other, one, month)
   }
@@ -129,18 +123,12 @@ pub proof fn forgotten_readings_change_nothing(partial: Request, full: Request, 
       }
     } by {
       more_readings_record_the_same(start, partial.readings, full.readings, calendar, terms.feeds)
-      prove every at, feed in terms.feeds {
-        supplied(partial.account, partial.readings, start)[at] is not none
-      }
     }
 
     prove every interval: Interval {
       if counts(interval, month, full.account, full.readings) {
         counts(interval, month, partial.account, partial.readings)
       }
-    } by {
-      prove is_needed(interval.month, partial.account.paid_bills.keys(), terms)
-      prove can_be_added(supplied(partial.account, partial.readings, interval.start))
     }
 
     fewer_intervals_cost_no_more(partial, full, month)
