@@ -78,8 +78,11 @@ pub fn Calendar.month_of(self, start: Moment) -> YearMonth? {
     if 0 < other.year < 9998 and @is_start(start, other) { 0 <= on_the_clock.months_until(other) }
   }
 
+  // No zone is much more than a week off UTC, so a clock can't go back by a whole month.
   prove every other: YearMonth {
     if 0 < other.year < 9998 and @is_start(start, other) { on_the_clock.months_until(other) <= 1 }
+  } by {
+    prove @zone.to_local(start).date.day_number() >= other.first_day().day_number() - 16
   }
 
   // A clock that goes back just after midnight shows the old month again, though it has ended.

@@ -1,17 +1,19 @@
 // Recalculates a site's demand charges after past peaks are corrected or excused.
 //
 // This is the library's front door: call `rebill`. It uses no files, clock or network.
+part proofs/rebilling
+
 import json { Json }
 import time { YearMonth }
 import ./contract { is_in_force }
 import ./corrections
-import ./history { depends_on }
+import ./history
 import ./meters { Meters }
-import ./peaks { is_excused }
+import ./peaks
 import ./problem
 import ./ratchet
-import ./rules { has_sound_readings, counts, is_billed_rightly, is_shown_rightly, supplied }
-import ./statement { counted, settle }
+import ./rules { has_sound_readings, is_billed_rightly, is_shown_rightly, supplied }
+import ./statement { counted, settle, settles }
 import ./units { Charge, Usd, charge_for }
 
 pub type Contract = contract.Contract
@@ -62,6 +64,7 @@ pub fn rebill(account: Account, readings: [Reading], gaps: Gaps = :refused) -> S
     result.total.units == result.lines.sum(line => line.adjustment.units)
   }
 
+  // Its refund or charge leaves just what's due as having been paid.
   claim if succeeds {
     every line in result.lines {
       line.due == charge_for(line.demand.billed_kw, line.bill.rate)
@@ -80,38 +83,8 @@ pub fn rebill(account: Account, readings: [Reading], gaps: Gaps = :refused) -> S
   bills = account.contract.bills(account.paid_bills)
   intervals = combined_demand(account, readings, gaps)
   lines = settle(bills, account.contract.ratchet, intervals, account.corrections.excusals)
-  prove every line in lines {
-    is_billed_rightly(line.demand, line.bill.month, account, readings)
-      and is_shown_rightly(line.demand, line.bill.month, account, readings)
-  } by {
-    prove account.paid_bills.has(line.bill.month)
-    prove statement.settles(
-      line,
-      line.bill,
-      counted(intervals, account.corrections.excusals),
-      account.contract.ratchet,
-    )
-    rules.follows_from_intervals(
-      line.demand,
-      line.bill.month,
-      account,
-      readings,
-      counted(intervals, account.corrections.excusals),
-    )
-  }
-
-  // The total fits, since a calendar names only so many months.
-  proof pigeonhole_in_range(
-    account.paid_bills.keys(),
-    month => 12 * month.year + month.month - 1,
-    0,
-    120_000,
-  )
-  prove lines.size <= 120_000
-  prove every line in lines {
-    -10_000_000_000_000 <= line.adjustment.units <= 10_000_000_000_000
-  }
-
+  proof lines_follow_from_readings(lines, intervals, account, readings)
+  proof total_fits(lines, account)
   Statement { total: lines.sum(line => line.adjustment), lines }
 }
 
@@ -119,14 +92,7 @@ pub fn rebill(account: Account, readings: [Reading], gaps: Gaps = :refused) -> S
 fn combined_demand(account: Account, readings: [Reading], gaps: Gaps) -> List<Interval> {
   claim succeeds == has_sound_readings(account, readings, gaps)
   claim if succeeds {
-    every month, _ in account.paid_bills {
-      rules.are_those_that_count(
-        counted(result, account.corrections.excusals),
-        month,
-        account,
-        readings,
-      )
-    }
+    are_gathered(counted(result, account.corrections.excusals), account, readings)
   }
 
   terms = account.contract

@@ -4,9 +4,7 @@ import time { YearMonth }
 import ./calendar { Calendar }
 import ./history { Gaps, depends_on, is_billable, is_needed }
 import ./meters { Draw, Reading, add_up_to, all_fit, can_be_added, is_blank, recorded }
-import ./ratchet {
-  Demand, Interval, age, columns_cover, covers, has_right_columns, is_right, sets_minimum,
-}
+import ./ratchet { Demand, Interval, age, columns_cover, covers, sets_minimum }
 import ./rebilling { Account }
 import ./units { share_of }
 
@@ -124,34 +122,4 @@ pub spec fn has_sound_readings(account: Account, readings: [Reading], gaps: Gaps
         is_supplied(month, account, readings, calendar, gaps)
       }
     }
-}
-
-// Within the month and its look-back window, these are exactly the intervals that count.
-pub spec fn are_those_that_count(
-  intervals: [Interval],
-  month: YearMonth,
-  account: Account,
-  readings: [Reading],
-) -> Bool {
-  every interval: Interval {
-    counts(interval, month, account, readings)
-      == (intervals.has(interval)
-        and 0 <= age(interval, month) <= account.contract.ratchet.look_back_months)
-  }
-}
-
-// A demand that's right for the intervals that count is right for the readings.
-pub proof fn follows_from_intervals(
-  demand: Demand,
-  month: YearMonth,
-  account: Account,
-  readings: [Reading],
-  intervals: [Interval],
-) {
-  require are_those_that_count(intervals, month, account, readings)
-  require is_right(demand, intervals, account.contract.ratchet, month)
-  require has_right_columns(demand, intervals, account.contract.ratchet, month)
-
-  claim is_billed_rightly(demand, month, account, readings)
-  claim is_shown_rightly(demand, month, account, readings)
 }
