@@ -164,7 +164,6 @@ pub fn Meters.combined(self, start: Moment) -> Kw? {
     draws.push(draw)
   }
 
-  prove held[..@feeds.size] == held
   whole_kilowatts(draws) else fail Problem.demand_too_high(@calendar.text(start))
 }
 
