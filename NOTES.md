@@ -36,6 +36,8 @@ The spec is a short brief. Each of these is decided as shown, and the owner may 
 - A month that's wholly excused has no peak, and is billed at its minimum.
 - A corrected reading may supply a missing one. A correction or an excusal that's wholly before or
   after the months of the readings is refused, as a likely typing mistake.
+- Intervals are counted from the start of each month. So where the clocks move by half an hour, as
+  on Lord Howe Island, hourly intervals start on the half hour for the rest of that month.
 - A repeated reading counts once. Two different readings, or two different corrections, for one feed
   and interval are refused.
 - An interval that a bill depends on is refused if it lacks one of the feeds or has a negative

@@ -69,23 +69,46 @@ fn print_adjustments(account_json: Str, readings_csv: Str) {
 
 ## What's proved, and what's only tested
 
-These are proved for every statement that `rebill` returns, given each interval's combined demand:
+These are proved of `rebill`, from the account and the readings that you give it. The terms that the
+claims use are in [src/rules.stet](src/rules.stet).
 
+- An interval's demand is every feed's reading for that same interval, added exactly and rounded to
+  the nearest kilowatt. Where there's a corrected reading, that's the one used.
 - A month is billed for the highest of its own peak, the ratchet's share of a peak in its look-back
-  window, and the contract's minimum.
-- An interval that's named is a real one that isn't excused, and gives exactly the billed demand. So
-  a ratcheted minimum never counts as a new peak.
-- No interval outside a month and its look-back window affects its charge.
-- Excusing more intervals never raises a demand charge.
-- Each paid bill gets one line, at its month's rate. What was paid plus the adjustment is what's due,
-  and the total is the sum of the adjustments.
+  window, and the contract's minimum. No interval that has readings and isn't excused is overlooked.
+- An interval that's named is a measured one that isn't excused, and gives exactly the billed demand.
+  So a ratcheted minimum never counts as a new peak.
+- The Peak column is the month's highest interval that isn't excused. The Minimum column is the
+  higher of the ratcheted minimum, to the nearest kilowatt, and the contract's.
+- Each paid bill gets one line, at its month's rate and to the nearest cent. What was paid plus the
+  adjustment is what's due, and the total is the sum of the adjustments.
+- An account is refused if it has one of the faults in [src/problem.stet](src/problem.stet), and
+  never otherwise. In particular, unless gaps are allowed, it's refused if an interval that a bill
+  depends on has no readings and isn't excused.
+- It always ends, and never panics, unless memory runs out.
 
-It's also proved that an interval's feeds are added exactly and rounded to the nearest kilowatt, that
-a minimum is rounded to the nearest kilowatt, and that a charge is rounded to the nearest cent.
+These compare two calls with the same contract, neither of which is refused. They're in
+[src/promises.stet](src/promises.stet).
 
-The rest is only tested: lining the readings up by interval and month, applying corrected readings,
-which inputs are refused (gaps included), which of two equal intervals is named, the Peak and Minimum
-columns, and reading and printing. The tests compare the library with a plain model on generated
-accounts, and the command with a separate calculation on ten years of readings.
+- Excusing more time never raises a demand charge.
+- No reading, correction or excusal outside a month and its look-back window affects its charge.
+- Unless gaps were allowed, supplying readings that were left out changes no charge.
+
+**Where the proofs stop.** They rely on the claims of Stet's own libraries, and take its time zone
+data as given. For the years 1 to 9997, it's proved that a month runs from when the zone's clock
+first reaches it until the next one begins, and that each of its intervals is recognized. Outside
+those years, that's only tested. With gaps allowed, nothing can show that a missing interval wasn't
+the peak.
+
+**Checked at run time.** The limits on the account's own values, such as a percentage of at most 100
+or a feed that's listed only once, are checked as the account is read or built.
+
+**Only tested:** that the contract's zone is the one that's loaded, which interval or minimum is
+named in a tie, which reason a refusal gives, and all of the command, including reading the files
+and printing.
+
+The tests compare whole statements and refusals with a plain model, on generated accounts. Those have
+clock changes, one to three feeds, three lengths of interval, long excusals, gaps, and planted
+mistakes. A script compares the command's JSON with a separate calculation on ten years of readings.
 
 [NOTES.md](NOTES.md) has the choices that were made where the spec is silent.
