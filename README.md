@@ -7,10 +7,11 @@ library, with a small command that drives it.
 
 ## The command
 
-Build it with `stet build`, and run the example. There, a generator test in February is excused and
-a June reading is corrected upward.
+Build it, and run the example. There, a generator test in February is excused and a June reading is
+corrected upward.
 
-    $ tmp/main example/account.json example/readings.csv --allow-gaps
+    $ stet build src/rebill/main.stet -o tmp/rebill
+    $ tmp/rebill example/account.json example/readings.csv --allow-gaps
     Month    Peak kW  Minimum kW  Billed kW        Due        Paid        Adjustment  Controlled by
     2026-01    2,750       3,000      3,000  55,500.00   55,500.00         no change  contract minimum
     2026-02    4,400       3,000      4,400  81,400.00  111,000.00  refund 29,600.00  peak at 2026-02-24T11:30:00-06:00
@@ -48,7 +49,7 @@ Ten years of 15-minute readings on eight feeds (2.8 million rows) take about 2 s
 
 ## The library
 
-Import [src/rebilling.stet](src/rebilling.stet), and call `rebill(account, readings)`, adding
+Import [rebilling.stet](rebilling.stet), and call `rebill(account, readings)`, adding
 `gaps: :allowed` for an extract. It returns a `Statement`, or fails with a
 [`Problem`](src/problem.stet). An `Account` and a `Reading` are plain records with the fields above.
 

@@ -1,6 +1,6 @@
 // Mistakes that an energy manager or a meter might make, for generated tests. Some do no harm where
 // they fall, such as a bad reading that's excused, so it's for the model to say which are refused.
-import ./rebilling { Excusal, Reading }
+import ../rebilling { Excusal, Reading }
 import ./sites { Case, Feed, Site, Slot, Small, month_at }
 
 pub type Source = meter | correction

@@ -1,7 +1,7 @@
 // Compares the whole library with a slow, plain model of the spec, which shares no code with it.
 import ./mistakes { Mistake, make }
 import ./ratchet { Control, Demand }
-import ./rebilling { Gaps, Interval, Line, Problem, Reading, Statement, rebill }
+import ../rebilling { Gaps, Interval, Line, Problem, Reading, Statement, rebill }
 import ./sites { Case, Site, Stretch, month_at }
 import ./statement { Bill }
 import ./units { Usd }

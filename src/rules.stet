@@ -5,7 +5,7 @@ import ./calendar { Calendar }
 import ./history { Gaps, depends_on, is_billable, is_needed }
 import ./meters { Draw, Reading, add_up_to, all_fit, can_be_added, is_blank, recorded }
 import ./ratchet { Demand, Interval, age, columns_cover, covers, sets_minimum }
-import ./rebilling { Account }
+import ../rebilling { Account }
 import ./units { share_of }
 
 // What each feed drew in the interval that begins at `start`. A correction overrides a reading.

@@ -3,7 +3,7 @@
 // side of its clock change, or of noon on the 15th if it has none.
 import time { YearMonth }
 import ./meters { Draw }
-import ./rebilling { Account, Contract, Corrections, Excusal, Gaps, Ratchet, Reading }
+import ../rebilling { Account, Contract, Corrections, Excusal, Gaps, Ratchet, Reading }
 import ./samples { moment }
 import ./units { Hundredths, Millionths, Usd }
 

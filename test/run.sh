@@ -1,6 +1,11 @@
 #!/bin/sh
-# Tests the output and exit codes of the built program, $PROGRAM. It runs in an empty folder.
+# Tests the output and exit codes of the built command.
 set -eu
+
+rebill=$BIN/rebill
+scratch=$(mktemp -d)
+trap 'rm -rf "$scratch"' EXIT
+cd "$scratch"
 
 # Runs a command, saves what it prints in the files out and err, and checks its exit code.
 expect_exit() {
@@ -29,14 +34,14 @@ cat > account.json <<'JSON'
 JSON
 printf 'start,feed,kw\n2026-01-05T12:00:00Z,A,40\n2026-01-05T12:00:00Z,B,35\n' > readings.csv
 
-expect_exit 0 "$PROGRAM" account.json readings.csv --allow-gaps
+expect_exit 0 "$rebill" account.json readings.csv --allow-gaps
 expect_text out 'Total: refund 250.00'
 
-expect_exit 1 "$PROGRAM" account.json readings.csv
+expect_exit 1 "$rebill" account.json readings.csv
 expect_text err 'there are no readings at 2026-01-01T00:00:00+00:00'
 
-expect_exit 2 "$PROGRAM" account.json missing
+expect_exit 2 "$rebill" account.json missing
 expect_text err 'no such file or folder'
 
-expect_exit 0 "$PROGRAM" --help
+expect_exit 0 "$rebill" --help
 expect_text out usage

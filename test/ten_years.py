@@ -5,6 +5,7 @@ import json
 import os
 import random
 import subprocess
+import tempfile
 import time
 from datetime import datetime, timedelta, timezone
 from decimal import ROUND_HALF_UP, Decimal
@@ -96,12 +97,16 @@ def expected_months(peaks):
         }
 
 
+scratch = tempfile.TemporaryDirectory()
+os.chdir(scratch.name)
+
 expected = list(expected_months(write_inputs()))
 assert len(expected) == 120
 assert {month["control"]["type"] for month in expected} == {"peak", "ratchet"}
 
 began = time.monotonic()
-command = [os.environ["PROGRAM"], "account.json", *(f"{feed}.csv" for feed in FEEDS), "--json"]
+rebill = os.path.join(os.environ["BIN"], "rebill")
+command = [rebill, "account.json", *(f"{feed}.csv" for feed in FEEDS), "--json"]
 statement = json.loads(subprocess.check_output(command), parse_float=Decimal)
 print(f"rebilled in {time.monotonic() - began:.1f} s")
 

@@ -5,16 +5,16 @@ part proofs/rebilling
 
 import json { Json }
 import time { YearMonth }
-import ./contract { is_in_force }
-import ./corrections
-import ./history
-import ./meters { Meters }
-import ./peaks
-import ./problem
-import ./ratchet
-import ./rules { has_sound_readings, is_billed_rightly, is_shown_rightly, supplied }
-import ./statement { counted, settle, settles }
-import ./units { Charge, Usd, charge_for }
+import ./src/contract { is_in_force }
+import ./src/corrections
+import ./src/history
+import ./src/meters { Meters }
+import ./src/peaks
+import ./src/problem
+import ./src/ratchet
+import ./src/rules { has_sound_readings, is_billed_rightly, is_shown_rightly, supplied }
+import ./src/statement { counted, settle, settles }
+import ./src/units { Charge, Usd, charge_for }
 
 pub type Contract = contract.Contract
 pub type Corrections = corrections.Corrections

@@ -1,8 +1,8 @@
 // These tests run the real main on a simulated machine.
 import server/scenarios { CommandResult, run_command, start_command, write_file }
 
-const account_bytes: [u8] = embed "../example/account.json"
-const readings_bytes: [u8] = embed "../example/readings.csv"
+const account_bytes: [u8] = embed "../../example/account.json"
+const readings_bytes: [u8] = embed "../../example/readings.csv"
 
 fn account() -> Text { account_bytes.utf8_lossy() }
 fn readings() -> Text { readings_bytes.utf8_lossy() }

@@ -6,7 +6,7 @@ import csv
 import io
 import json
 import system
-import ./rebilling { Account, Reading, rebill }
+import ../../rebilling { Account, Reading, rebill }
 import ./report
 
 // Recalculates paid demand charges after past peaks are corrected or excused. ACCOUNT is a JSON

@@ -1,5 +1,5 @@
-import ./meters { Draw }
-import ./samples { moment, month, noon, small_contract }
+import ./src/meters { Draw }
+import ./src/samples { moment, month, noon, small_contract }
 
 fn at_noon(day: Str, feed: Str, kw: Draw) -> Reading {
   Reading { start: moment("{day}T12:00:00Z"), feed, kw }

@@ -2,10 +2,10 @@
 import json { Json }
 import time { YearMonth }
 import unicode
-import ./calendar { Calendar }
-import ./ratchet { Control }
-import ./rebilling { Statement }
-import ./units { Kw, Usd }
+import ../calendar { Calendar }
+import ../ratchet { Control }
+import ../../rebilling { Statement }
+import ../units { Kw, Usd }
 
 pub fn as_table(statement: Statement, calendar: Calendar) -> Text {
   var rows: List<List<Text>> = [
