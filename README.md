@@ -49,14 +49,15 @@ Ten years of 15-minute readings on eight feeds (2.8 million rows) take about 2 s
 
 ## The library
 
-Import [rebilling.stet](rebilling.stet), and call `rebill(account, readings)`, adding
-`gaps: :allowed` for an extract. It returns a `Statement`, or fails with a
-[`Problem`](src/problem.stet). An `Account` and a `Reading` are plain records with the fields above.
+Add this folder to your project with `stet add DIR acme/rebilling`, where `acme` is any scope that
+you like. Call [`rebill(account, readings)`](rebilling.stet), adding `gaps: :allowed` for an extract.
+It returns a `Statement`, or fails with a [`Problem`](src/problem.stet). An `Account` and a `Reading`
+are plain records with the fields above.
 
 ```stet
+import acme/rebilling { Account, Reading, rebill }
 import csv
 import json
-import ./rebilling { Account, Reading, rebill }
 
 fn print_adjustments(account_json: Str, readings_csv: Str) {
   account = json.decode_strict<Account>(account_json)

@@ -1,10 +1,13 @@
 // Recalculates a site's demand charges after past peaks are corrected or excused.
 //
 // This is the library's front door: call `rebill`. It uses no files, clock or network.
+pub module
+
 part proofs/rebilling
 
 import json { Json }
 import time { YearMonth }
+import ./src/calendar
 import ./src/contract { is_in_force }
 import ./src/corrections
 import ./src/history
@@ -14,17 +17,35 @@ import ./src/problem
 import ./src/ratchet
 import ./src/rules { has_sound_readings, is_billed_rightly, is_shown_rightly, supplied }
 import ./src/statement { counted, settle, settles }
-import ./src/units { Charge, Usd, charge_for }
+import ./src/units { charge_for }
 
+// What goes in.
 pub type Contract = contract.Contract
 pub type Corrections = corrections.Corrections
 pub type Excusal = peaks.Excusal
+pub type Feeds = meters.Feeds
 pub type Gaps = history.Gaps
+pub type IntervalMinutes = calendar.IntervalMinutes
+pub type Ratchet = ratchet.Ratchet
+pub type Reading = meters.Reading
+
+// What comes out. A contract's `calendar()` shows a moment on the site's clock.
+pub type Bill = statement.Bill
+pub type Calendar = calendar.Calendar
+pub type Control = ratchet.Control
+pub type Demand = ratchet.Demand
 pub type Interval = ratchet.Interval
 pub type Line = statement.Line
 pub type Problem = problem.Problem
-pub type Ratchet = ratchet.Ratchet
-pub type Reading = meters.Reading
+
+// The quantities in both.
+pub type Charge = units.Charge
+pub type Draw = meters.Draw
+pub type Hundredths = units.Hundredths
+pub type Kw = units.Kw
+pub type Percent = units.Percent
+pub type Rate = units.Rate
+pub type Usd = units.Usd
 
 // `paid_bills` has the demand charge that has been paid for each month to be rebilled.
 pub data Account {
@@ -39,7 +60,8 @@ Account is Json
 pub data Statement { lines: List<Line>, total: Usd }
 
 // Returns a line for each paid bill, earliest first, or fails with a Problem.
-pub fn rebill(account: Account, readings: [Reading], gaps: Gaps = :refused) -> Statement {
+pub fn rebill(account: Account, readings: [Reading], gaps: Gaps = :refused) -> Statement
+    fails Problem {
   claim never panics
   claim terminates
 
@@ -107,7 +129,7 @@ fn combined_demand(account: Account, readings: [Reading], gaps: Gaps) -> List<In
     if month < terms.first_month { fail Problem.before_service(month) }
   }
 
-  account.corrections.check(site)
+  corrections.check(account.corrections, site)
   site.correct(account.corrections.readings)
   prove every start: Moment { site.draws_at(start) == supplied(account, readings, start) }
   prove rules.fit_together(account, readings, site.calendar)

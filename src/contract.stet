@@ -16,7 +16,7 @@ pub data Contract {
   rates: Map<YearMonth, Rate>,  // Each applies from its month until the next one's.
 }
 
-pub fn Contract.calendar(self) -> Calendar {
+pub fn Contract.calendar(self) -> Calendar fails Problem {
   Calendar.of(@time_zone, @interval_minutes) else fail Problem.unknown_time_zone(@time_zone)
 }
 
@@ -45,7 +45,7 @@ pub spec fn Contract.can_bill(self, paid: Map<YearMonth, Charge>) -> Bool {
 }
 
 // Returns a bill for each month that was paid, earliest first.
-pub fn Contract.bills(self, paid: Map<YearMonth, Charge>) -> List<Bill> {
+pub fn Contract.bills(self, paid: Map<YearMonth, Charge>) -> List<Bill> fails Problem {
   claim succeeds == @can_bill(paid)
   claim if succeeds { result.map(bill => bill.month) == paid.keys().sorted() }
   claim if succeeds {

@@ -41,14 +41,14 @@ pub proof fn fit_ignores_order(
   claim corrections.fit(one, calendar) == corrections.fit(other, calendar)
 }
 
-pub fn Corrections.check(self, meters: Meters) {
-  claim succeeds == @fit(meters.months.keys(), meters.calendar)
+pub fn check(corrections: Corrections, meters: Meters) {
+  claim succeeds == corrections.fit(meters.months.keys(), meters.calendar)
 
-  for reading in @readings {
+  for reading in corrections.readings {
     check_overlaps(meters, reading.start, reading.start + meters.calendar.interval)
   }
 
-  for excusal in @excusals {
+  for excusal in corrections.excusals {
     if excusal.end <= excusal.start {
       fail Problem.empty_excusal(meters.calendar.text(excusal.start))
     }

@@ -5,8 +5,8 @@ import cli
 import csv
 import io
 import json
+import rebilling { Account, Reading, rebill }
 import system
-import ../../rebilling { Account, Reading, rebill }
 import ./report
 
 // Recalculates paid demand charges after past peaks are corrected or excused. ACCOUNT is a JSON

@@ -1,11 +1,8 @@
 // Writes a statement out, with its times on the site's clock.
 import json { Json }
+import rebilling { Calendar, Control, Kw, Statement, Usd }
 import time { YearMonth }
 import unicode
-import ../calendar { Calendar }
-import ../ratchet { Control }
-import ../../rebilling { Statement }
-import ../units { Kw, Usd }
 
 pub fn as_table(statement: Statement, calendar: Calendar) -> Text {
   var rows: List<List<Text>> = [
