@@ -87,3 +87,18 @@ test "a contract that doesn't fit the readings is refused" {
   lost.contract.time_zone = "Mars/Olympus"
   expect rebill(lost, extract()) fails :unknown_time_zone("Mars/Olympus")
 }
+
+// The extract, less one month's readings.
+fn extract_without(lost: Str) -> List<Reading> {
+  extract().filter(reading => not time.format(reading.start).starts_with(lost))
+}
+
+test "a wholly excused month needs no readings, even if it's the first or the last" {
+  january = excusing("2026-01-01T00:00:00Z", "2026-02-01T00:00:00Z")
+  expect adjustments(rebill(january, extract_without("2026-01"), :allowed))
+    == "-10000.00 -4000.00 -1000.00 0.00 = -15000.00"
+
+  april = excusing("2026-04-01T00:00:00Z", "2026-05-01T00:00:00Z")
+  expect adjustments(rebill(april, extract_without("2026-04"), :allowed))
+    == "0.00 0.00 0.00 -400.00 = -400.00"
+}
