@@ -224,6 +224,23 @@ test "excusing one more stretch never raises a charge" (site: Site, gaps: Gaps, 
   for at, line in after.lines { expect line.due <= before.lines[at].due }
 }
 
+type MonthIndex = Int where 0 <= it < 6
+
+// Every month is paid, so a bill depends on each excusal, and none can be a typing mistake.
+test "leaving out the readings of excused time changes nothing" (
+  site: Site,
+  gaps: Gaps,
+  outage: MonthIndex,
+) {
+  excused = site.excused + [Stretch { first: 4 * outage, more: 3 }]
+  var case = Site { ..site, excused, corrected: [], paid_cents: [0; 6] }.case(gaps)
+  before = rebilled(case) catch _ { return }
+
+  excusals = copy case.account.corrections.excusals
+  case.readings.retain(reading => not excusals.any(each => each.start <= reading.start < each.end))
+  expect rebilled(case) == before
+}
+
 test "once a statement is paid, rebilling again changes nothing" (site: Site, gaps: Gaps) {
   var case = site.case(gaps)
   first = rebilled(case) catch _ { return }
