@@ -33,9 +33,10 @@ The spec is a short brief. Each of these is decided as shown, and the owner may 
 - A charge is rounded to the cent once a month, a half going up.
 - An excusal covers all the feeds, and has to start and end where intervals do. An interval that's
   both corrected and excused is excused.
-- A month that's wholly excused has no peak, and is billed at its minimum.
-- A corrected reading may supply a missing one. A correction or an excusal that's wholly before or
-  after the months of the readings is refused, as a likely typing mistake.
+- A month that's wholly excused needs no readings, has no peak, and is billed at its minimum.
+- A corrected reading may supply a missing one, but is refused as a likely typing mistake if it's
+  before or after the months of the readings. So is an excusal that's wholly before or after them,
+  unless it covers time that a bill depends on.
 - Intervals are counted from the start of each month. So where the clocks move by half an hour, as
   on Lord Howe Island, hourly intervals start on the half hour for the rest of that month.
 - A repeated reading counts once. Two different readings, or two different corrections, for one feed

@@ -118,18 +118,25 @@ fn combined_demand(account: Account, readings: [Reading], gaps: Gaps) -> List<In
   }
 
   terms = account.contract
+  needed = history.needed_months(terms, account.paid_bills.keys())
   var site = Meters.of(terms.calendar(), terms.feeds, readings)
   spec read = rules.months_read(readings, site.calendar)
   prove every month: YearMonth { site.months.has(month) == read.has(month) }
   prove every month: YearMonth { site.months.keys().has(month) == read.has(month) }
-  proof corrections.fit_ignores_order(account.corrections, site.months.keys(), read, site.calendar)
+  proof corrections.fit_ignores_order(
+    account.corrections,
+    site.months.keys(),
+    read,
+    needed,
+    site.calendar,
+  )
 
   // If `first_month` were set too late, skipping these would drop the minimums that they set.
   for month in site.months {
     if month < terms.first_month { fail Problem.before_service(month) }
   }
 
-  corrections.check(account.corrections, site)
+  corrections.check(account.corrections, site, needed)
   site.correct(account.corrections.readings)
   prove every start: Moment { site.draws_at(start) == supplied(account, readings, start) }
   prove rules.fit_together(account, readings, site.calendar)
@@ -138,5 +145,5 @@ fn combined_demand(account: Account, readings: [Reading], gaps: Gaps) -> List<In
       == rules.is_supplied(month, account, readings, site.calendar, gaps)
   }
 
-  history.gather(terms, account.paid_bills.keys(), site, account.corrections.excusals, gaps)
+  history.gather(needed, site, account.corrections.excusals, gaps)
 }

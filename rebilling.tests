@@ -102,3 +102,9 @@ test "a wholly excused month needs no readings, even if it's the first or the la
   expect adjustments(rebill(april, extract_without("2026-04"), :allowed))
     == "0.00 0.00 0.00 -400.00 = -400.00"
 }
+
+test "a corrected reading can't stand in for a last month whose readings were forgotten" {
+  april = [at_noon("2026-04-05", "A", 1), at_noon("2026-04-05", "B", 1)]
+  corrected = account(Corrections { readings: april })
+  expect rebill(corrected, extract_without("2026-04"), :allowed) fails :stray_correction(_)
+}

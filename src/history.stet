@@ -53,48 +53,53 @@ pub spec fn is_complete(month: YearMonth, meters: Meters, excusals: [Excusal], g
   }
 }
 
-// Returns the intervals of each billed month and its look-back window, in order.
+// Returns each billed month and those of its look-back window, in order.
+pub fn needed_months(contract: Contract, billed: [YearMonth]) -> List<YearMonth> {
+  claim every month: YearMonth { result.has(month) == is_needed(month, billed, contract) }
+
+  last_month = billed.max() else return []
+  months = contract.first_month.through(last_month)
+  prove months.size == max(0, months_between(contract.first_month, last_month) + 1)
+  prove every at, month in months { months_between(contract.first_month, month) == at }
+  var needed = List<YearMonth>()
+  for done, month in months {
+    invariant every earlier: YearMonth {
+      needed.has(earlier)
+        == (is_needed(earlier, billed, contract)
+          and months_between(contract.first_month, earlier) < done)
+    }
+
+    if billed.any(later => later == month or contract.ratchet.reaches(month, later)) {
+      needed.push(month)
+    }
+  }
+
+  needed
+}
+
+// Returns the intervals of these months, in order.
 pub fn gather(
-  contract: Contract,
-  billed: [YearMonth],
+  months: [YearMonth],
   meters: Meters,
   excusals: [Excusal],
   gaps: Gaps,
 ) -> List<Interval> {
-  claim succeeds == every month: YearMonth {
-    if is_needed(month, billed, contract) { is_complete(month, meters, excusals, gaps) }
-  }
-
+  claim succeeds == every month in months { is_complete(month, meters, excusals, gaps) }
   claim if succeeds {
     every interval: Interval {
-      result.has(interval)
-        == (is_needed(interval.month, billed, contract) and is_metered(interval, meters))
+      result.has(interval) == (months.has(interval.month) and is_metered(interval, meters))
     }
   }
 
-  last_month = billed.max() else return []
   var intervals = List<Interval>()
-  months = contract.first_month.through(last_month)
-  prove months.size == max(0, months_between(contract.first_month, last_month) + 1)
-  prove every at, month in months { months_between(contract.first_month, month) == at }
   for done, month in months {
-    invariant every earlier: YearMonth {
-      if is_needed(earlier, billed, contract)
-          and months_between(contract.first_month, earlier) < done {
-        is_complete(earlier, meters, excusals, gaps)
-      }
-    }
-
+    invariant every earlier in months[..done] { is_complete(earlier, meters, excusals, gaps) }
     invariant every interval: Interval {
       intervals.has(interval)
-        == (is_needed(interval.month, billed, contract)
-          and is_metered(interval, meters)
-          and months_between(contract.first_month, interval.month) < done)
+        == (months[..done].has(interval.month) and is_metered(interval, meters))
     }
 
-    if billed.any(later => later == month or contract.ratchet.reaches(month, later)) {
-      intervals.append(intervals_in(month, meters, excusals, gaps))
-    }
+    intervals.append(intervals_in(month, meters, excusals, gaps))
   }
 
   intervals

@@ -15,7 +15,7 @@ fn hourly(days: Int) -> List<Reading> {
 fn count_intervals(billed: Str, readings: [Reading], gaps: Gaps, excusals: [Excusal] = []) -> Int {
   contract = small_contract()
   meters = Meters.of(contract.calendar(), contract.feeds, readings)
-  gather(contract, [month(billed)], meters, excusals, gaps).size
+  gather(needed_months(contract, [month(billed)]), meters, excusals, gaps).size
 }
 
 fn first_hours(hours: Int) -> Excusal {

@@ -7,7 +7,7 @@ pub type Source = meter | correction
 
 pub type Mistake =
   | lost(Slot, Feed)
-  | month_lost(Small)
+  | month_lost(Small, is_excused: Bool)
   | misread(Slot, Feed, Value)
   | repeated(Source, Slot, Feed, differs: Bool)
   | unknown_feed(Source, Slot)
@@ -59,9 +59,12 @@ fn remove(edit case: Case, reading: Reading) {
 pub fn make(mistake: Mistake, site: Site, edit case: Case) {
   match mistake {
     :lost(slot, feed) => remove(edit case, site.reading(site.start_of(slot), feed, 0))
-    :month_lost(index) => {
+    :month_lost(index, is_excused) => {
       (start, end) = (site.clock.start_of(index), site.clock.start_of(index + 1))
       case.readings.retain(reading => not start <= reading.start < end)
+      if is_excused {
+        case.account.corrections.excusals.push(Excusal { start, end })
+      }
     }
     :misread(slot, feed, value) => {
       reading = site.reading(site.start_of(slot), feed, value.tenths)

@@ -119,7 +119,15 @@ fn misfits(case: Case, starts: [Moment], readings: [Reading]) -> List<Problem> {
   problems
 }
 
-// The reasons to refuse a case, whichever months are billed.
+fn is_depended_on(case: Case, index: Int) -> Bool {
+  terms = case.account.contract
+  month_at(index) >= terms.first_month
+    and any later in index..index + terms.ratchet.look_back_months + 1 {
+      case.account.paid_bills.has(month_at(later))
+    }
+}
+
+// The reasons to refuse a case before any month is surveyed.
 fn input_problems(case: Case) -> List<Problem> {
   terms = case.account.contract
   corrections = case.account.corrections
@@ -144,7 +152,11 @@ fn input_problems(case: Case) -> List<Problem> {
       }
     }
 
-    spans.push((excusal.start, excusal.end - 1s))
+    last = excusal.end - 1s
+    (first_index, last_index) = (month_index(starts, excusal.start), month_index(starts, last))
+    if not any index in first_index..last_index + 1 { is_depended_on(case, index) } {
+      spans.push((excusal.start, last))
+    }
   }
 
   for (first, last) in spans {

@@ -2,7 +2,7 @@
 // claims use these, so they say nothing of how the readings are stored or gathered.
 import time { YearMonth }
 import ./calendar { Calendar }
-import ./history { Gaps, depends_on, is_billable, is_needed }
+import ./history { Gaps, depends_on, is_billable, is_needed, needed_months }
 import ./meters { Draw, Reading, add_up_to, all_fit, can_be_added, is_blank, recorded }
 import ./ratchet { Demand, Interval, age, columns_cover, covers, sets_minimum }
 import ../rebilling { Account }
@@ -85,9 +85,10 @@ pub spec fn months_read(readings: [Reading], calendar: Calendar) -> [YearMonth] 
 
 // The readings and the corrections fit the contract, and each other.
 pub spec fn fit_together(account: Account, readings: [Reading], calendar: Calendar) -> Bool {
+  needed = needed_months(account.contract, account.paid_bills.keys())
   all_fit(readings, calendar, account.contract.feeds)
     and all_fit(account.corrections.readings, calendar, account.contract.feeds)
-    and account.corrections.fit(months_read(readings, calendar), calendar)
+    and account.corrections.fit(months_read(readings, calendar), needed, calendar)
     and every month in months_read(readings, calendar) { month >= account.contract.first_month }
 }
 
