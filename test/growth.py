@@ -60,9 +60,14 @@ os.chdir(scratch.name)
 
 ten_years = interval_starts(120)
 nights = [start for start in ten_years if not 8 <= start.hour < 20]
+raised = [{"start": start.isoformat(), "feed": "A", "kw": 2} for start in nights]
+racks = [f"rack-{number:04}" for number in range(8000)]
+rest_of_january = {"start": ten_years[48].isoformat(), "end": "2016-02-01T00:00:00Z"}
 _, plain_cost = rebill(ten_years, feeds=["A", "B"])
 
 results = [
     check("every night's intervals excused", 120, ten_years, excusals=excusals_of(nights)),
+    check("every night's readings corrected", 240, ten_years, corrected=raised),
+    check("a feed for each rack", 8000, ten_years[:48], feeds=racks, excusals=[rest_of_january]),
 ]
 assert all(results), results
