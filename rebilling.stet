@@ -12,7 +12,7 @@ import ./src/contract { is_in_force }
 import ./src/corrections
 import ./src/history
 import ./src/meters { Meters }
-import ./src/peaks
+import ./src/excusals
 import ./src/problem
 import ./src/ratchet
 import ./src/rules { has_sound_readings, is_billed_rightly, is_shown_rightly, supplied }
@@ -22,7 +22,7 @@ import ./src/units { charge_for }
 // What goes in.
 pub type Contract = contract.Contract
 pub type Corrections = corrections.Corrections
-pub type Excusal = peaks.Excusal
+pub type Excusal = excusals.Excusal
 pub type Feeds = meters.Feeds
 pub type Gaps = history.Gaps
 pub type IntervalMinutes = calendar.IntervalMinutes

@@ -3,7 +3,7 @@
 import time { YearMonth }
 import ./calendar { Calendar }
 import ./meters { Meters, Reading }
-import ./peaks { Excusal }
+import ./excusals { Excusal }
 import ./problem { Problem }
 
 // An interval that's both corrected and excused is excused.

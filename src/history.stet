@@ -4,7 +4,7 @@ import time { YearMonth }
 import ./calendar { Calendar }
 import ./contract { Contract }
 import ./meters { Meters, add_up_to, can_be_added, is_blank }
-import ./peaks { Excusal, is_excused }
+import ./excusals { Excusal, ExcusedTime, is_excused }
 import ./problem { Problem }
 import ./ratchet { Interval, months_between }
 
@@ -91,6 +91,11 @@ pub fn gather(
     }
   }
 
+  excused = ExcusedTime.of(excusals)
+  prove every month: YearMonth {
+    is_complete(month, meters, excused.excusals, gaps) == is_complete(month, meters, excusals, gaps)
+  }
+
   var intervals = List<Interval>()
   for done, month in months {
     invariant every earlier in months[..done] { is_complete(earlier, meters, excusals, gaps) }
@@ -99,7 +104,7 @@ pub fn gather(
         == (months[..done].has(interval.month) and is_metered(interval, meters))
     }
 
-    intervals.append(intervals_in(month, meters, excusals, gaps))
+    intervals.append(intervals_in(month, meters, excused, gaps))
   }
 
   intervals
@@ -108,9 +113,11 @@ pub fn gather(
 fn intervals_in(
   month: YearMonth,
   meters: Meters,
-  excusals: [Excusal],
+  excused: ExcusedTime,
   gaps: Gaps,
 ) -> List<Interval> {
+  spec excusals = excused.excusals
+
   claim succeeds == is_complete(month, meters, excusals, gaps)
   claim if succeeds {
     every interval: Interval {
@@ -140,19 +147,19 @@ fn intervals_in(
 
     combined = meters.combined(start) catch problem {
       // An excused interval can't affect a bill, so its readings needn't make sense.
-      if is_excused(start, excusals) { continue }
+      if excused.has(start) { continue }
       fail problem
     }
 
     if combined is some(kw) {
       intervals.push(Interval { start, month, kw })
-    } else if first_gap is none and not is_excused(start, excusals) {
+    } else if first_gap is none and not excused.has(start) {
       first_gap = start
     }
   }
 
   if first_gap is some(gap) {
-    if intervals.all(each => is_excused(each.start, excusals)) { fail Problem.missing_month(month) }
+    if intervals.all(each => excused.has(each.start)) { fail Problem.missing_month(month) }
     if gaps is :refused { fail Problem.missing_interval(meters.calendar.text(gap)) }
   }
 

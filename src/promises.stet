@@ -6,7 +6,7 @@ import time { YearMonth }
 import ./calendar { Calendar }
 import ./contract { Contract, is_in_force }
 import ./meters { all_fit, can_be_added, recorded }
-import ./peaks { is_excused }
+import ./excusals { is_excused }
 import ./ratchet { months_between }
 import ../rebilling { Account, Gaps, Interval, Line, Reading, rebill }
 import ./rules { counts, has_sound_readings, is_billed_rightly, supplied }

@@ -1,6 +1,7 @@
 // Prices each paid month again, and compares that with what was paid.
 import time { YearMonth }
-import ./peaks { Excusal, is_excused, monthly_peaks }
+import ./excusals { Excusal, is_excused }
+import ./peaks { is_topped, monthly_peaks }
 import ./ratchet { Demand, Interval, Ratchet, has_right_columns, is_right }
 import ./units { Charge, Rate, Usd, charge_for }
 
@@ -37,6 +38,9 @@ pub fn settle(
   }
 
   peaks = monthly_peaks(intervals, excusals)
+  spec billable = counted(intervals, excusals)
+  prove every peak in peaks { billable.has(peak) }
+  prove every interval in billable { is_topped(interval, peaks) }
   bills.map(bill => settle_one(bill, ratchet, peaks))
 }
 
