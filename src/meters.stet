@@ -63,6 +63,8 @@ pub fn Meters.of(calendar: Calendar, feeds: Feeds, readings: [Reading]) -> Meter
     }
   }
 
+  positions = Set.of(feeds)
+  prove positions.keys() == feeds
   var draws = Map<(Moment, Int), Draw>(), months = Set<YearMonth>()
   for done, reading in readings {
     invariant all_fit(readings[..done], calendar, feeds)
@@ -77,7 +79,7 @@ pub fn Meters.of(calendar: Calendar, feeds: Feeds, readings: [Reading]) -> Meter
         == any earlier in readings[..done] { calendar.month_of(earlier.start) == listed }
     }
 
-    feed = feeds.find(reading.feed) else fail Problem.unknown_feed(reading.feed)
+    feed = positions.position(reading.feed) else fail Problem.unknown_feed(reading.feed)
     month =
       calendar.month_of(reading.start) else fail Problem.off_the_grid(calendar.text(reading.start))
     months.add(month)
