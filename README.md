@@ -97,17 +97,16 @@ These compare two calls with the same contract, neither of which is refused. The
 - Unless gaps were allowed, supplying readings that were left out changes no charge.
 
 **Where the proofs stop.** They rely on the claims of Stet's own libraries, and take its time zone
-data as given. For the years 1 to 9997, it's proved that a month runs from when the zone's clock
-first reaches it until the next one begins, and that each of its intervals is recognized. Outside
-those years, that's only tested. With gaps allowed, nothing can show that a missing interval wasn't
-the peak.
+data as given. For the years 1 to 9997, it's proved that a month runs from when the clock in the
+contract's zone first reaches it until the next one begins, and that each of its intervals is
+recognized. Outside those years, that's only tested. With gaps allowed, nothing can show that a
+missing interval wasn't the peak.
 
 **Checked at run time.** The limits on the account's own values, such as a percentage of at most 100
 or a feed that's listed only once, are checked as the account is read or built.
 
-**Only tested:** that the contract's zone is the one that's loaded, which interval or minimum is
-named in a tie, which reason a refusal gives, and all of the command, including reading the files
-and printing.
+**Only tested:** which interval or minimum is named in a tie, which reason a refusal gives, how long
+it takes, and all of the command, including reading the files and printing.
 
 The tests compare whole statements and refusals with a plain model, on generated accounts. Those have
 clock changes, one to three feeds, three lengths of interval, long excusals, gaps, and planted

@@ -10,6 +10,7 @@ pub type Calendar { zone: zone.Zone, pub readonly interval: Duration } where int
 
 // Returns none if there's no time zone with this name.
 pub fn Calendar.of(time_zone: Str, interval_minutes: IntervalMinutes) -> Calendar? {
+  claim identical(result?.zone, tzdata.load(time_zone))
   claim if result is some(calendar) { calendar.interval.micros() == interval_minutes * 60_000_000 }
 
   Calendar { zone: try tzdata.load(time_zone), interval: 1m * interval_minutes }
