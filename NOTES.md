@@ -13,6 +13,25 @@ The spec is a short brief. Each of these is decided as shown, and the owner may 
 - **Can the terms change?** The rate can, from any month. The ratchet can't, because a longer
   look-back would bring back a peak whose window had ended.
 - **What is a paid bill?** Its demand charge alone. Energy, taxes and interest are left out.
+- **Should a very long excusal be questioned?** It isn't. One whose end has the wrong year excuses
+  every month after its start, and those are refunded down to their minimums. The only sign is a
+  "-" under Peak. The alternative is to refuse one that ends after the last bill and reading.
+- **Should a month be allowed to be missing between two paid bills?** It is. It gets no line, and its
+  refund or charge isn't in the total. The alternative is to refuse the account.
+- **Must a readings file end with a line break?** No, as CSV doesn't require one. So a file that's
+  cut off inside its last number is read as it stands, 1900 as 19, which can give a false refund.
+  Requiring one would catch that, and refuse some whole files.
+- **Can a correction or an excusal settle two readings that disagree?** No. Two different readings,
+  or two different corrections, for one feed and interval are always refused, so one has to be
+  deleted. The alternative is to ignore the readings of an interval that's corrected or excused.
+- **Can a feed export power?** No. A negative reading is taken for a meter fault, so a site with its
+  own generation has to give zero there. The alternative is to net it against the other feeds.
+- **With gaps allowed, can corrections be a month's only readings?** Yes, between two months that
+  have readings. So a forgotten month can go unnoticed if every feed is corrected in one of its
+  intervals. The alternative is to need one metered reading in each month.
+- **What if the clocks move by half an hour, as on Lord Howe Island?** Intervals are counted from the
+  start of each month. So 15-minute and 30-minute readings work, but hourly ones are refused across
+  the change. Accepting them needs the utility's rule for the half hour that's left over.
 
 ## Rules that must always hold
 1. My combined demand is my feeds added at the same interval, never their separate peaks added up.
@@ -37,10 +56,7 @@ The spec is a short brief. Each of these is decided as shown, and the owner may 
 - A corrected reading may supply a missing one, but is refused as a likely typing mistake if it's
   before or after the months of the readings. So is an excusal that's wholly before or after them,
   unless it covers time that a bill depends on.
-- Intervals are counted from the start of each month. So where the clocks move by half an hour, as
-  on Lord Howe Island, hourly intervals start on the half hour for the rest of that month.
-- A repeated reading counts once. Two different readings, or two different corrections, for one feed
-  and interval are refused.
+- A repeated reading counts once.
 - An interval that a bill depends on is refused if it lacks one of the feeds or has a negative
   reading, even when gaps are allowed, until it's corrected or excused. A feed that wasn't yet in
   service needs readings of zero.

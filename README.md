@@ -23,7 +23,8 @@ corrected upward.
     Total: refund 92,135.00
 
 `--json` prints the statement as JSON, where a refund is negative. The exit code is 1 if the inputs
-don't fit together, 2 if an option or a file can't be read, and 3 if output was lost.
+don't fit together, 2 if an option or a file can't be read, 3 if output was lost, and 141 if it
+was piped to a program that stopped reading.
 
 **The account** is a JSON file like [example/account.json](example/account.json).
 
@@ -110,6 +111,7 @@ it takes, and all of the command, including reading the files and printing.
 
 The tests compare whole statements and refusals with a plain model, on generated accounts. Those have
 clock changes, one to three feeds, three lengths of interval, long excusals, gaps, and planted
-mistakes. A script compares the command's JSON with a separate calculation on ten years of readings.
+mistakes. Scripts compare the command's JSON with a separate calculation on ten years of readings,
+time it with long lists of excusals, corrections and feeds, and use the library from another project.
 
 [NOTES.md](NOTES.md) has the choices that were made where the spec is silent.
