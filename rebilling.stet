@@ -122,7 +122,6 @@ fn combined_demand(account: Account, readings: [Reading], gaps: Gaps) -> List<In
   var site = Meters.of(terms.calendar(), terms.feeds, readings)
   spec read = rules.months_read(readings, site.calendar)
   prove every month: YearMonth { site.months.has(month) == read.has(month) }
-  prove every month: YearMonth { site.months.keys().has(month) == read.has(month) }
   proof corrections.fit_ignores_order(
     account.corrections,
     site.months.keys(),

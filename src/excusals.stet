@@ -31,6 +31,7 @@ pub fn ExcusedTime.of(excusals: [Excusal]) -> ExcusedTime {
   sorted = excusals.sorted_by(excusal => excusal.start)
   var kept = List<Excusal>()
   for done, excusal in sorted {
+    // The starts are sorted, and each one that's kept ends after the one before it.
     invariant is_in_order(kept)
     invariant every earlier in kept { sorted[..done].has(earlier) }
     invariant every start: Moment { is_excused(start, kept) == is_excused(start, sorted[..done]) }

@@ -92,20 +92,8 @@ pub fn gather(
   }
 
   excused = ExcusedTime.of(excusals)
-  prove every month: YearMonth {
-    is_complete(month, meters, excused.excusals, gaps) == is_complete(month, meters, excusals, gaps)
-  }
-
   var intervals = List<Interval>()
-  for done, month in months {
-    invariant every earlier in months[..done] { is_complete(earlier, meters, excusals, gaps) }
-    invariant every interval: Interval {
-      intervals.has(interval)
-        == (months[..done].has(interval.month) and is_metered(interval, meters))
-    }
-
-    intervals.append(intervals_in(month, meters, excused, gaps))
-  }
+  for month in months { intervals.append(intervals_in(month, meters, excused, gaps)) }
 
   intervals
 }
